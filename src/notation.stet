@@ -1,0 +1,95 @@
+// The notation: what each character of a sentence means as music.
+import unicode
+
+// The E major pentatonic scale, which has no semitones to clash. The home note's octaves are left
+// out, so that a tune without its Es has nowhere to settle.
+pub table Pitch | label: Str | semitones_above_home: Int {
+  b3            | "B3"       | -5
+  c_sharp4      | "C#4"      | -3
+  home          | "E4"       | 0
+  f_sharp4      | "F#4"      | 2
+  g_sharp4      | "G#4"      | 4
+  b4            | "B4"       | 7
+  c_sharp5      | "C#5"      | 9
+  f_sharp5      | "F#5"      | 14
+  g_sharp5      | "G#5"      | 16
+}
+
+pub type Beats = Int where 0 <= it <= 4
+
+// What one character stands for. `e` is the letter E, and `note` is any other letter or a digit.
+pub type Sign = e | note(Pitch, Beats) | post | rest(Beats)
+
+// One character as a reader sees it, and its meaning.
+pub data Mark { glyph: Text, sign: Sign }
+
+const consonant_beats = 1
+const vowel_beats = 2
+const post_beats = 3
+
+pub fn Sign.beats(self) -> Beats {
+  match self {
+    :e => vowel_beats
+    :post => post_beats
+    :note(_, beats) | :rest(beats) => beats
+  }
+}
+
+pub fn Sign.pitch(self) -> Pitch? {
+  match self {
+    :e => :home
+    :note(pitch, _) => pitch
+    :post | :rest(_) => none
+  }
+}
+
+// Letters that are often neighbors in English are near each other in pitch, so most tunes move by
+// small steps, and "the" falls to the home note. Digits and other alphabets go round the scale.
+fn pitch_of(letter: Char) -> Pitch {
+  wandering: [Pitch; 6] = [:b3, :c_sharp4, :f_sharp4, :g_sharp4, :b4, :c_sharp5]
+  match letter {
+    'g' | 'j' | 'u' | 'y' => :b3
+    'b' | 'd' | 'p' | 's' => :c_sharp4
+    'l' | 'n' | 'r' => :f_sharp4
+    'h' | 'i' | 'o' => :g_sharp4
+    'c' | 'm' | 't' | 'v' => :b4
+    'a' | 'f' | 'w' => :c_sharp5
+    'k' | 'x' => :f_sharp5
+    'q' | 'z' => :g_sharp5
+    else => wandering[Int(letter) % wandering.size]
+  }
+}
+
+// `plain` is a character in lower case, without its accents.
+fn sign_of(plain: Char, is_letter_or_digit: Bool) -> Sign {
+  claim (result is :e) == (plain == 'e')
+  claim (result is :post) == (plain == '/')
+
+  // E alone plays the home note, in any octave.
+  claim (result.pitch() is some(pitch) and pitch.semitones_above_home % 12 == 0) == (plain == 'e')
+
+  match plain {
+    'e' => :e
+    '/' => :post
+    'a' | 'i' | 'o' | 'u' => :note(pitch_of(plain), vowel_beats)
+    ' ' | '-' => :rest(1)
+    ',' | ';' | ':' | '–' | '—' | '、' => :rest(3)
+    '.' | '!' | '?' | '。' => :rest(4)
+    else => if is_letter_or_digit { :note(pitch_of(plain), consonant_beats) } else { :rest(0) }
+  }
+}
+
+// Returns none for a character that can't be seen, such as a byte-order mark or a control code.
+fn read_mark(glyph: Str) -> Mark? {
+  if glyph.chars.all(c => c.is_space()) { return Mark { glyph: " ", sign: sign_of(' ', false) } }
+  if glyph.chars.any(c => c.is_unsafe_to_print()) { return none }
+
+  // Decomposing puts the plain letter first, so É can't slip past the guards in its hat.
+  base = try unicode.nfkd(glyph).chars.first_where(c => not unicode.is_default_ignorable(c))
+  plain = unicode.lower_char(base)
+  Mark { glyph, sign: sign_of(plain, unicode.is_letter(plain) or unicode.is_digit(plain)) }
+}
+
+pub fn read(sentence: Str) -> List<Mark> {
+  unicode.graphemes(unicode.trim(sentence)).filter_map(glyph => read_mark(glyph))
+}
