@@ -1,8 +1,10 @@
-// The command: it reads a sentence, and prints its notes.
+// The command: it reads a sentence, and prints what the guards did with it.
 import cli
 import io
 import system
 import ./notation
+import ./receipt
+import ./score { Score }
 
 // Turns a sentence into a tune. A slash is a border post, and past it the guards take every E.
 data Options {
@@ -32,6 +34,6 @@ fn main() -> u8 {
     }
   }
 
-  Console.print(marks.map(mark => mark.sign.pitch()?.label else mark.glyph).join(" "))
+  Console.print(receipt.text(Score.of(marks)))
   0
 }

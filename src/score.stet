@@ -1,0 +1,51 @@
+// The score: a sentence laid out in time, after it has been through the border. The sound and the
+// picture are both made from it.
+import ./notation { Mark, Sign }
+
+// A mark's place in one round of the tune. `start` is in beats.
+pub data Place { glyph: Text, sign: Sign, start: Int, is_taken: Bool }
+
+pub fn Place.end(self) -> Int { @start + @sign.beats() }
+
+pub type Score { pub readonly places: List<Place>, pub readonly beats: Int }
+  // The guards take every E past the border, and nothing else.
+  claim every at, place in @places {
+    place.is_taken == (place.sign is :e and @places[..at].any(earlier => earlier.sign is :post))
+  }
+
+  // Each mark starts when those before it have had their time, whether or not they were taken.
+  claim every at, place in @places {
+    place.start == @places[..at].sum(earlier => earlier.sign.beats())
+  }
+  claim @beats == @places.sum(place => place.sign.beats())
+
+pub fn Score.of(marks: [Mark]) -> Score {
+  // No mark is lost, added or changed.
+  claim result.places.size == marks.size
+  claim every at, mark in marks {
+    result.places[at].glyph == mark.glyph and result.places[at].sign == mark.sign
+  }
+
+  var places = List<Place>(), beats = 0, is_past_border = false
+  for mark in marks {
+    is_taken = is_past_border and mark.sign is :e
+    places.push(Place { glyph: mark.glyph, sign: mark.sign, start: beats, is_taken })
+    beats += mark.sign.beats()
+    if mark.sign is :post { is_past_border = true }
+  }
+
+  Score { places, beats }
+}
+
+pub fn Score.taken_count(self) -> Int { @places.count(place => place.is_taken) }
+
+pub fn Score.has_border(self) -> Bool { @places.any(place => place.sign is :post) }
+
+pub fn Score.earns_stamp(self) -> Bool {
+  claim result == every place in @places { place.sign is not :e }
+
+  // A stamp is never given to a sentence that the guards have touched.
+  claim if result { @taken_count() == 0 }
+
+  not @places.any(place => place.sign is :e)
+}

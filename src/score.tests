@@ -1,0 +1,23 @@
+fn score_of(sentence: Str) -> Score { Score.of(notation.read(sentence)) }
+
+fn what_is_left(sentence: Str) -> Text {
+  score_of(sentence).places.map(place => if place.is_taken { "_" } else { place.glyph }).join("")
+}
+
+expect what_is_left("we were here / we were free") == "we were here / w_ w_r_ fr__"
+expect what_is_left("no border here") == "no border here"
+expect what_is_left("/Été") == "/_t_"
+expect what_is_left("me/me/me") == "me/m_/m_"
+expect what_is_left("e/") == "e/"
+
+test "a taken E keeps its time" {
+  expect score_of("/bed").places.map(place => place.start) == [0, 3, 4, 6]
+  expect score_of("/bed").beats == 7
+}
+
+test "only a sentence with no E at all earns the stamp" {
+  expect score_of("a calm wind / drifts on").earns_stamp()
+  expect score_of("no post in sight").earns_stamp()
+  expect not score_of("hello / world").earns_stamp()
+  expect not score_of("world / hello").earns_stamp()
+}
