@@ -5,8 +5,6 @@ import ./notation { Mark, Sign }
 // A mark's place in one round of the tune. `start` is in beats.
 pub data Place { glyph: Text, sign: Sign, start: Int, is_taken: Bool }
 
-pub fn Place.end(self) -> Int { @start + @sign.beats() }
-
 pub type Score { pub readonly places: List<Place>, pub readonly beats: Int }
   // The guards take every E past the border, and nothing else.
   claim every at, place in @places {
@@ -18,6 +16,16 @@ pub type Score { pub readonly places: List<Place>, pub readonly beats: Int }
     place.start == @places[..at].sum(earlier => earlier.sign.beats())
   }
   claim @beats == @places.sum(place => place.sign.beats())
+
+  // So places never overlap, and all are inside the round.
+  claim every later in 0..@places.size {
+    every earlier in 0..later {
+      @places[earlier].start + @places[earlier].sign.beats() <= @places[later].start
+    }
+  }
+  claim every place in @places {
+    0 <= place.start and place.start + place.sign.beats() <= @beats
+  }
 
 pub fn Score.of(marks: [Mark]) -> Score {
   // No mark is lost, added or changed.

@@ -1,0 +1,127 @@
+// The tune: what sounds, and when, in both rounds of a score. All times are in beats.
+import ./notation { Pitch, Sign }
+import ./score { Place, Score }
+
+pub type Voice = silence | pluck(Pitch) | knock | bell
+
+// A sound that begins at `start`, and has died away by `end`.
+pub data Cue { voice: Voice, start: Int, end: Int }
+
+pub const string_beats = 6
+pub const bell_beats = 15
+
+// The pause between the rounds, which lets the last string die away.
+const interval_beats = string_beats
+
+pub fn second_round_start(score: Score) -> Int { score.beats + interval_beats }
+
+// The length of both rounds, with time for a last bell to die away.
+pub fn total_beats(score: Score) -> Int { second_round_start(score) + score.beats + bell_beats }
+
+fn voice_of(sign: Sign) -> Voice {
+  claim every pitch: Pitch { (result == :pluck(pitch)) == (sign.pitch() == some(pitch)) }
+
+  match sign {
+    :e => :pluck(:home)
+    :note(pitch, _) => :pluck(pitch)
+    :post => :knock
+    :rest(_) => :silence
+  }
+}
+
+// When each place's sound ends. Strings ring on over later notes, but are stilled for every E. So
+// a taken E leaves real silence, and its neighbors sound the same whether or not it's taken.
+fn ring_ends(score: Score) -> List<Int> {
+  claim result.size == score.places.size
+  claim every at, place in score.places {
+    place.start + place.sign.beats() <= result[at] <= place.start + string_beats
+  }
+
+  claim every later, place in score.places {
+    if place.sign is :e {
+      every earlier in 0..later { result[earlier] <= place.start }
+    }
+  }
+
+  var ends = List.filled(score.places.size, 0), next_e = second_round_start(score)
+  for at, place in reverse score.places {
+    invariant every i in 0..at {
+      score.places[i].start + score.places[i].sign.beats() <= next_e
+    }
+
+    invariant every i in at..ends.size {
+      score.places[i].start + score.places[i].sign.beats()
+        <= ends[i]
+        <= score.places[i].start + string_beats
+    }
+
+    invariant every later in at..ends.size {
+      if score.places[later].sign is :e {
+        next_e <= score.places[later].start
+          and every earlier in at..later { ends[earlier] <= score.places[later].start }
+      }
+    }
+
+    ends[at] = min(place.start + string_beats, next_e)
+    if place.sign is :e { next_e = place.start }
+  }
+
+  ends
+}
+
+fn first_time(place: Place, end: Int) -> Cue {
+  Cue {
+    voice: if place.is_taken { :silence } else { voice_of(place.sign) },
+    start: place.start,
+    end,
+  }
+}
+
+fn second_time(place: Place, end: Int, delay: Int) -> Cue {
+  start = delay + place.start
+  if place.is_taken { return Cue { voice: :bell, start, end: start + bell_beats } }
+  Cue { voice: voice_of(place.sign), start, end: delay + end }
+}
+
+// One cue for each place in the first round, and then one for each in the second.
+pub fn cues(score: Score) -> List<Cue> {
+  spec size = score.places.size
+  claim result.size == 2 * size
+
+  // Every mark keeps its time in both rounds.
+  claim every at, place in score.places {
+    result[at].start == place.start
+      and result[size + at].start == score.beats + interval_beats + place.start
+  }
+
+  // A taken E is silent and then a bell. Any other mark sounds as it's written, both times.
+  claim every at, place in score.places {
+    if place.is_taken {
+      result[at].voice is :silence and result[size + at].voice is :bell
+    } else {
+      result[at].voice == voice_of(place.sign) and result[size + at].voice == voice_of(place.sign)
+    }
+  }
+
+  // There are as many bells as the packet says.
+  claim result.count(cue => cue.voice is :bell) == score.taken_count()
+
+  // Nothing else rings into the silence that a taken E leaves.
+  claim every hole in score.places {
+    every cue in result {
+      if hole.is_taken and cue.voice is not :silence {
+        cue.end <= hole.start or cue.start >= hole.start + hole.sign.beats()
+      }
+    }
+  }
+
+  ends = ring_ends(score)
+  delay = second_round_start(score)
+  var first = List<Cue>(), second = List<Cue>()
+  for at, place in score.places {
+    first.push(first_time(place, ends[at]))
+    second.push(second_time(place, ends[at], delay))
+  }
+
+  first + second
+}
