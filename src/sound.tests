@@ -1,0 +1,73 @@
+import ./score { Score }
+
+fn samples_of(sentence: Str) -> List<i16> {
+  score = Score.of(notation.read(sentence))
+  var samples = List<i16>()
+  play(tune.cues(score), tune.total_beats(score), beat => samples.extend(beat))
+  samples
+}
+
+fn during(samples: [i16], from: Int, to: Int) -> [i16] {
+  samples[from * beat_samples..to * beat_samples]
+}
+
+fn is_silent(samples: [i16]) -> Bool { samples.all(sample => sample == 0) }
+
+// In "a/bed" the E fills beats 6 and 7, and the second round starts at beat 15.
+test "a taken E is exact silence, and then a bell" {
+  samples = samples_of("a/bed")
+  expect not is_silent(during(samples, 5, 6))
+  expect is_silent(during(samples, 6, 8))
+  expect not is_silent(during(samples, 8, 9))
+  expect during(samples, 21, 23) == record(:bell)[..2 * beat_samples].map(level => to_sample(level))
+}
+
+test "the notes around an E sound the same whether or not it's taken" {
+  taken = samples_of("/,bed")
+  kept = samples_of(",,bed")
+  expect during(taken, 6, 7) == during(kept, 6, 7)
+
+  // The kept E rings on under the D, so that's all that the two can differ by.
+  lone_e = samples_of(",,-e-")
+  for at in 9 * beat_samples..13 * beat_samples {
+    expect (Int(kept[at]) - taken[at] - lone_e[at]).abs() <= 1  // Each was rounded by itself.
+  }
+}
+
+fn loudest_in_beat(recording: [F64], beat: Int) -> F64 {
+  var loudest = 0.0
+  for level in recording[beat * beat_samples..(beat + 1) * beat_samples] {
+    loudest = max(loudest, level.abs())
+  }
+
+  loudest
+}
+
+// At most one sound starts in a beat, and none in the beat after a bell. This finds the loudest
+// such pile of sounds, as if all of their peaks fell together.
+test "no sentence can clip" {
+  others = (Pitch.all.map(pitch => Voice.pluck(pitch)) + [Voice.knock]).map(voice => record(voice))
+  bell_recording = record(:bell)
+  var pile = 0.0, pile_a_beat_younger = 0.0
+  for age in 0..tune.bell_beats {
+    var other = 0.0
+    if age < tune.string_beats {
+      for recording in others { other = max(other, loudest_in_beat(recording, age)) }
+    }
+
+    loudest = max(other + pile, loudest_in_beat(bell_recording, age) + pile_a_beat_younger)
+    pile_a_beat_younger = pile
+    pile = loudest
+  }
+
+  expect 0.5 < pile < 1.0
+}
+
+test "every sound starts and ends without a click" {
+  voice = each(Voice.pluck(:b3), Voice.pluck(:g_sharp5), Voice.knock, Voice.bell)
+  var samples = List<i16>()
+  play([Cue { voice, start: 0, end: 1 }], 1, beat => samples.extend(beat))
+  expect not is_silent(samples)
+  expect samples.first_items(4).all(sample => Int(sample).abs() < 10)
+  expect samples.last_items(4).all(sample => Int(sample).abs() < 10)
+}
