@@ -1,21 +1,26 @@
-// The command: it reads a sentence, and prints what the guards did with it.
+// The command: it reads a sentence, saves its tune, and prints a receipt.
 import cli
 import io
 import system
 import ./notation
 import ./receipt
 import ./score { Score }
+import ./sound
+import ./tune
+import ./wav
 
 // Turns a sentence into a tune. A slash is a border post, and past it the guards take every E.
 data Options {
   words: List<Text>,  // the sentence, which is read from standard input if it's left out
+  out: cli.File?,     // where to save tune.wav, in place of ./note
 }
 
-Options is cli.Cli { words as "WORD" }
+Options is cli.Cli { words as "WORD", out as "-o --out FOLDER" }
 
 table Refusal | message: LogLine {
   not_utf8    | "the sentence isn't UTF-8"
   blank       | "there's no sentence. Try \"we were here / we were free\""
+  too_long    | "the tune would be too long for a WAV file, which holds about 13 hours"
 }
 
 fn read_sentence(words: [Text]) -> List<notation.Mark> {
@@ -25,15 +30,36 @@ fn read_sentence(words: [Text]) -> List<notation.Mark> {
   marks
 }
 
+fn save_tune(path: Path, score: Score, samples: wav.SampleCount) {
+  io.save_with(path, add => {
+    add(wav.header(sound.sample_rate, samples))
+    sound.play(tune.cues(score), tune.total_beats(score), beat => add(wav.encode(beat)))
+  })
+}
+
+fn save(folder: Path, score: Score) {
+  samples =
+    wav.SampleCount.of(tune.total_beats(score) * sound.beat_samples) else fail Refusal.too_long
+  io.make_folders(folder)
+  save_tune("{folder}/tune.wav", score, samples)
+}
+
+fn run(options: Options) {
+  score = Score.of(read_sentence(options.words))
+  folder: Path = if options.out is some(out) { out.path() } else { "note" }
+  save(folder, score)
+  Console.print(receipt.text(score))
+  Console.print("Saved tune.wav in {options.out?.text() else "note"}")
+}
+
 fn main() -> u8 {
   options = cli.read<Options>("confiscated-note") catch e { return cli.report(e) }
-  marks = read_sentence(options.words) catch e {
+  run(options) catch e {
     return match e {
       Refusal(refusal) => io.report(2, "confiscated-note: {refusal.message}")
-      io.Error(error) => io.report(2, "confiscated-note: {error}")
+      io.Error(error) => io.report(1, "confiscated-note: {error}")
     }
   }
 
-  Console.print(receipt.text(Score.of(marks)))
   0
 }

@@ -1,5 +1,5 @@
 // These tests run the real main on a simulated machine.
-import server/scenarios { CommandResult, run_command }
+import server/scenarios { CommandResult, read_file_bytes, run_command, write_file }
 
 fn with_tool(scene: fn()) { scenarios.run(main, autostart: false, scene) }
 
@@ -10,6 +10,7 @@ test "the receipt shows both rounds, and counts the bells" with scenarios {
         First round:  we were here / w_ w_r_ fr__
         Second round: we were here / w❀ w❀r❀ fr❀❀
         Contents: 5 bells. Lifted at the border. They come up as bells the second time round.
+        Saved tune.wav in note
 
         """,
     }
@@ -41,5 +42,30 @@ test "a sentence that's blank or isn't text is refused" with scenarios {
 
     expect run_command("", input: [0xff])
       == CommandResult { exit_code: 2, stderr: "confiscated-note: the sentence isn't UTF-8\n" }
+  })
+}
+
+test "the tune is saved in the folder that's named, or in note" with scenarios {
+  with_tool(() => {
+    expect run_command("/e").exit_code == 0
+    expect run_command("/e -o a/b").stdout.ends_with("Saved tune.wav in a/b\n")
+    expect read_file_bytes("a/b/tune.wav") == read_file_bytes("note/tune.wav")
+    expect read_file_bytes("note/tune.wav")?.size == 44 + (5 + 6 + 5 + 15) * 8820 * 2
+  })
+}
+
+test "a folder that can't be made is reported, with no receipt" with scenarios {
+  with_tool(() => {
+    write_file("taken", "a file")
+    result = run_command("a -o taken")
+    expect result.exit_code == 1 and result.stdout == "" and result.stderr.contains("taken")
+  })
+}
+
+test "a tune that no WAV can hold is refused" with scenarios {
+  with_tool(() => {
+    result = run_command("", input: ".".repeat(30_433))
+    expect result.exit_code == 2 and result.stderr.contains("too long for a WAV file")
+    expect read_file_bytes("note/tune.wav") is none
   })
 }
