@@ -1,8 +1,9 @@
-// The command: it reads a sentence, saves its tune, and prints a receipt.
+// The command: it reads a sentence, saves its tune and its packet, and prints a receipt.
 import cli
 import io
 import system
 import ./notation
+import ./packet
 import ./receipt
 import ./score { Score }
 import ./sound
@@ -12,7 +13,7 @@ import ./wav
 // Turns a sentence into a tune. A slash is a border post, and past it the guards take every E.
 data Options {
   words: List<Text>,  // the sentence, which is read from standard input if it's left out
-  out: cli.File?,     // where to save tune.wav, in place of ./note
+  out: cli.File?,     // where to save tune.wav and packet.svg, in place of ./note
 }
 
 Options is cli.Cli { words as "WORD", out as "-o --out FOLDER" }
@@ -41,7 +42,11 @@ fn save(folder: Path, score: Score) {
   samples =
     wav.SampleCount.of(tune.total_beats(score) * sound.beat_samples) else fail Refusal.too_long
   io.make_folders(folder)
+
+  // Runs take turns, so that one's tune doesn't end up beside another's packet.
+  _lock = io.lock("{folder}/")
   save_tune("{folder}/tune.wav", score, samples)
+  io.save("{folder}/packet.svg", packet.draw(score))
 }
 
 fn run(options: Options) {
@@ -49,7 +54,7 @@ fn run(options: Options) {
   folder: Path = if options.out is some(out) { out.path() } else { "note" }
   save(folder, score)
   Console.print(receipt.text(score))
-  Console.print("Saved tune.wav in {options.out?.text() else "note"}")
+  Console.print("Saved tune.wav and packet.svg in {options.out?.text() else "note"}")
 }
 
 fn main() -> u8 {

@@ -1,5 +1,7 @@
 // These tests run the real main on a simulated machine.
-import server/scenarios { CommandResult, read_file_bytes, run_command, write_file }
+import server/scenarios {
+  CommandResult, check_concurrent, read_file, read_file_bytes, run_command, write_file,
+}
 
 fn with_tool(scene: fn()) { scenarios.run(main, autostart: false, scene) }
 
@@ -10,7 +12,7 @@ test "the receipt shows both rounds, and counts the bells" with scenarios {
         First round:  we were here / w_ w_r_ fr__
         Second round: we were here / w❀ w❀r❀ fr❀❀
         Contents: 5 bells. Lifted at the border. They come up as bells the second time round.
-        Saved tune.wav in note
+        Saved tune.wav and packet.svg in note
 
         """,
     }
@@ -45,12 +47,13 @@ test "a sentence that's blank or isn't text is refused" with scenarios {
   })
 }
 
-test "the tune is saved in the folder that's named, or in note" with scenarios {
+test "the files are saved in the folder that's named, or in note" with scenarios {
   with_tool(() => {
     expect run_command("/e").exit_code == 0
-    expect run_command("/e -o a/b").stdout.ends_with("Saved tune.wav in a/b\n")
+    expect run_command("/e -o a/b").stdout.ends_with("Saved tune.wav and packet.svg in a/b\n")
     expect read_file_bytes("a/b/tune.wav") == read_file_bytes("note/tune.wav")
     expect read_file_bytes("note/tune.wav")?.size == 44 + (5 + 6 + 5 + 15) * 8820 * 2
+    expect read_file("a/b/packet.svg") is some(svg) and svg.contains(">Contents: 1 bell<")
   })
 }
 
@@ -68,4 +71,8 @@ test "a tune that no WAV can hold is refused" with scenarios {
     expect result.exit_code == 2 and result.stderr.contains("too long for a WAV file")
     expect read_file_bytes("note/tune.wav") is none
   })
+}
+
+test "two runs at once leave a tune and a packet that belong together" with scenarios {
+  with_tool(() => check_concurrent("a", "/e"))
 }
