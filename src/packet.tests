@@ -30,3 +30,8 @@ test "a taken letter is lifted from the picture, and one at home stays" {
   expect not draw(score_of("/é")).contains("é")
   expect draw(score_of("é/")).contains(">é</text>")
 }
+
+test "the packet is stamped if the sentence has no E" (pieces: List<Piece>) {
+  svg = draw(score_of(pieces.map(piece => piece.text).join("")))
+  expect svg.contains("id=\"stamp\"") == not pieces.any(piece => piece.has_e)
+}
