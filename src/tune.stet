@@ -115,6 +115,10 @@ pub fn cues(score: Score) -> List<Cue> {
     }
   }
 
+  // The mixer gets the cues in order, and the end of the file cuts none of them off.
+  claim every at in 1..result.size { result[at - 1].start <= result[at].start }
+  claim every cue in result { 0 <= cue.start <= cue.end <= total_beats(score) }
+
   ends = ring_ends(score)
   delay = second_round_start(score)
   var first = List<Cue>(), second = List<Cue>()
