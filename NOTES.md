@@ -15,3 +15,14 @@
 5. The packet has one hole and one flower for each bell, and prints that count as its contents.
 6. A sentence with no E passes untouched and earns the stamp.
 7. The tune stays peaceful: no sentence makes it clip or click.
+
+## Other rules
+- Strings ring for up to six beats, but are stilled for every E, taken or not. Bells ring for 15.
+- Six beats of rest come between the rounds. The second round is the first again, plus the bells.
+- Any Latin E counts, even a full-width or a mathematical one. Æ, œ and the letters of other
+  alphabets, even those that look like E, are short notes that never play at home.
+- A line break or a tab is a space. White space at the ends and invisible characters are left out.
+- A sentence that's blank, isn't UTF-8 or is too long for a WAV (about 13 hours, or 80,000
+  characters) is refused with exit code 2, and nothing is saved. A file error gives exit code 1.
+- A run replaces the folder's tune.wav, and then its packet.svg. Each is saved whole or not at all,
+  and runs that share a folder take turns. One that fails between the two leaves the old packet.
