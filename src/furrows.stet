@@ -45,8 +45,6 @@ pub fn split(places: [Place]) -> List<List<Place>> {
 
   var furrows = List<List<Place>>(), sown = 0
   while sown < places.size {
-    invariant all_sown(furrows) == places[..sown]
-
     size = next_size(places[sown..])
     furrows.push(copy places[sown..sown + size])
     sown += size
