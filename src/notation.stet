@@ -15,10 +15,16 @@ pub table Pitch | label: Str | semitones_above_home: Int {
   g_sharp5      | "G#5"      | 16
 }
 
+// The pitches of everything but E.
+pub type AwayPitch = Pitch where it.semitones_above_home % 12 != 0
+
 pub type Beats = Int where 0 <= it <= 4
 
+// A note always takes time, so two never start together. The mixer has no headroom for that.
+pub type NoteBeats = Int where 1 <= it <= 2
+
 // What one character stands for. `e` is the letter E, and `note` is any other letter or a digit.
-pub type Sign = e | note(Pitch, Beats) | post | rest(Beats)
+pub type Sign = e | note(AwayPitch, NoteBeats) | post | rest(Beats)
 
 // One character as a reader sees it, and its meaning.
 pub data Mark { glyph: Text, sign: Sign }
@@ -31,7 +37,8 @@ pub fn Sign.beats(self) -> Beats {
   match self {
     :e => vowel_beats
     :post => post_beats
-    :note(_, beats) | :rest(beats) => beats
+    :note(_, beats) => beats
+    :rest(beats) => beats
   }
 }
 
@@ -45,8 +52,8 @@ pub fn Sign.pitch(self) -> Pitch? {
 
 // Letters that are often neighbors in English are near each other in pitch, so most tunes move by
 // small steps, and "the" falls to the home note. Digits and other alphabets go round the scale.
-fn pitch_of(letter: Char) -> Pitch {
-  wandering: [Pitch; 6] = [:b3, :c_sharp4, :f_sharp4, :g_sharp4, :b4, :c_sharp5]
+fn pitch_of(letter: Char) -> AwayPitch {
+  wandering: [AwayPitch; 6] = [:b3, :c_sharp4, :f_sharp4, :g_sharp4, :b4, :c_sharp5]
   match letter {
     'g' | 'j' | 'u' | 'y' => :b3
     'b' | 'd' | 'p' | 's' => :c_sharp4
@@ -62,6 +69,7 @@ fn pitch_of(letter: Char) -> Pitch {
 
 // `plain` is a character in lower case, without its accents.
 fn sign_of(plain: Char, is_letter_or_digit: Bool) -> Sign {
+  claim never panics
   claim (result is :e) == (plain == 'e')
   claim (result is :post) == (plain == '/')
 

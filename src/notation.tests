@@ -5,6 +5,58 @@ test "letters are notes, spaces are breaths and a slash is a post" {
     == [:note(:b4, 1), :note(:g_sharp4, 1), :e, :rest(1), :post, :rest(1), :note(:c_sharp5, 2)]
 }
 
+// README.md's table of letters.
+const letters_by_note: List<(Text, Text)> = [
+  ("gjuy", "B3"),
+  ("bdps", "C#4"),
+  ("e", "E4"),
+  ("lnr", "F#4"),
+  ("hio", "G#4"),
+  ("cmtv", "B4"),
+  ("afw", "C#5"),
+  ("kx", "F#5"),
+  ("qz", "G#5"),
+]
+
+test "every letter plays the note that README.md gives it" {
+  expect letters_by_note.sum(((letters, _)) => letters.size) == 26
+  for (letters, note) in letters_by_note {
+    for sign in signs(letters + letters.upper_ascii()) { expect sign.pitch()?.label == note }
+  }
+}
+
+// README.md's table of marks.
+fn written_beats(byte: u8) -> Int {
+  if "aeiouAEIOU".has(byte) { return 2 }
+  if byte.is_letter() or byte.is_digit() or " -".has(byte) { return 1 }
+  if ",;:/".has(byte) { return 3 }
+  if ".!?".has(byte) { 4 } else { 0 }
+}
+
+test "every ASCII mark takes the time that README.md gives it, and only letters and digits play" {
+  byte = u8(each(32..127))
+  [_, sign, _] = signs("({Char(byte)})") else panic("a character is one mark")
+  expect sign.beats() == written_beats(byte)
+  expect (sign.pitch() is not none) == (byte.is_letter() or byte.is_digit())
+}
+
+test "a long dash is a pause, and wide punctuation is like the narrow kind" {
+  expect signs("–—") == [:rest(3), :rest(3)]
+  expect signs("、。！？\u{ff0f}…") == signs(",.!?/.")
+}
+
+test "the scale is E major pentatonic, from low to high, and each note is what it's called" {
+  semitones_above_c =
+    Map<Text, Int>.of_pairs([("C#", 1), ("E", 4), ("F#", 6), ("G#", 8), ("B", 11)])
+  for pitch in Pitch.all {
+    name = pitch.label[..pitch.label.size - 1]
+    octave = pitch.label.last_bytes(1).to_int() else panic("a label ends with its octave")
+    expect semitones_above_c.get(name) == pitch.semitones_above_home + 4 - 12 * (octave - 4)
+  }
+
+  expect Pitch.all.map(pitch => pitch.semitones_above_home).is_sorted()
+}
+
 test "punctuation rests, and other symbols take no time" {
   expect signs("-,.?'🌱") == [:rest(1), :rest(3), :rest(4), :rest(4), :rest(0), :rest(0)]
 }
