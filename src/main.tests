@@ -42,8 +42,11 @@ test "a sentence that's blank or isn't text is refused" with scenarios {
       stderr: "confiscated-note: there's no sentence. Try \"we were here / we were free\"\n",
     }
 
+    expect run_command("", input: "\u{feff} \u{200b}\n") == run_command("' '")
     expect run_command("", input: [0xff])
       == CommandResult { exit_code: 2, stderr: "confiscated-note: the sentence isn't UTF-8\n" }
+
+    expect read_file_bytes("note/tune.wav") is none and read_file_bytes("note/packet.svg") is none
   })
 }
 

@@ -99,5 +99,10 @@ fn read_mark(glyph: Str) -> Mark? {
 }
 
 pub fn read(sentence: Str) -> List<Mark> {
-  unicode.graphemes(unicode.trim(sentence)).filter_map(glyph => read_mark(glyph))
+  marks = unicode.graphemes(sentence).filter_map(glyph => read_mark(glyph))
+
+  // The ends are trimmed last, since a space there may be behind a byte-order mark.
+  first = marks.find_where(mark => mark.glyph != " ") else return []
+  last = marks.find_last_where(mark => mark.glyph != " ") else return []
+  copy marks[first..last + 1]
 }

@@ -79,3 +79,8 @@ test "any white space is a breath, except at the ends" {
 test "characters that can't be seen are left out" {
   expect read("\u{feff}a\u{1b}\u{202e}\u{200b}b") == read("ab")
 }
+
+test "white space at the ends is left out, even behind something invisible" {
+  expect read("\u{feff} a b \u{200b}\n") == read("a b")
+  expect read("\u{feff} \u{200b}").is_empty()
+}
