@@ -19,8 +19,9 @@
 ## Other rules
 - Strings ring for up to six beats, but are stilled for every E, taken or not. Bells ring for 15.
 - Six beats of rest come between the rounds. The second round is the first again, plus the bells.
-- Any Latin E counts, even a full-width or a mathematical one. Æ, œ and the letters of other
-  alphabets, even those that look like E, are short notes that never play at home.
+- Any Latin E counts, even a full-width, a mathematical or a barred one. Æ, œ, ə, ɛ and the letters
+  of other alphabets, even those that look like E, are short notes that never play at home.
+- A character that stands for several, such as ﬁ, ™ or …, is read as the first of them.
 - A line break or a tab is a space. White space at the ends and invisible characters are left out.
 - A sentence that's blank, isn't UTF-8 or is too long for a WAV (about 13 hours, or 80,000
   characters) is refused with exit code 2, and nothing is saved. A file error gives exit code 1.

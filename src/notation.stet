@@ -87,14 +87,29 @@ fn sign_of(plain: Char, is_letter_or_digit: Bool) -> Sign {
   }
 }
 
+// A few signs, such as the Arabic number sign, join the character after them in one glyph.
+fn is_prefix(c: Char) -> Bool { unicode.grapheme_count("{c}e") == 1 }
+
+// The Latin Es that don't decompose to a plain e, and then any accents.
+const unusual_es = "ɇᴇᶒⱸꬲꬳꬴ⒠🄔🅔🅴"
+
+// The character that a glyph is read as, in lower case and without its accents. Returns none if
+// all of the glyph is invisible.
+fn plain_char(glyph: Str) -> Char? {
+  visible = glyph.chars.filter(c => not unicode.is_default_ignorable(c))
+  base = visible.first_where(c => not is_prefix(c)) else try visible.first()
+  if unusual_es.chars.has(unicode.lower_char(base)) { return 'e' }
+
+  // Decomposing puts the plain letter first, so É can't slip past the guards in its hat.
+  unicode.lower_char(try unicode.nfkd("{base}").chars.first())
+}
+
 // Returns none for a character that can't be seen, such as a byte-order mark or a control code.
 fn read_mark(glyph: Str) -> Mark? {
   if glyph.chars.all(c => c.is_space()) { return Mark { glyph: " ", sign: sign_of(' ', false) } }
   if glyph.chars.any(c => c.is_unsafe_to_print()) { return none }
 
-  // Decomposing puts the plain letter first, so É can't slip past the guards in its hat.
-  base = try unicode.nfkd(glyph).chars.first_where(c => not unicode.is_default_ignorable(c))
-  plain = unicode.lower_char(base)
+  plain = try plain_char(glyph)
   Mark { glyph, sign: sign_of(plain, unicode.is_letter(plain) or unicode.is_digit(plain)) }
 }
 

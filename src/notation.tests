@@ -62,8 +62,21 @@ test "punctuation rests, and other symbols take no time" {
 }
 
 test "an E in disguise is one E, and keeps its spelling" {
-  glyph = each("e", "E", "é", "È", "e\u{301}", "ệ", "ｅ", "𝐄", "e\u{200d}")
+  glyph =
+    each("e", "E", "é", "È", "e\u{301}", "ệ", "ｅ", "𝐄", "e\u{200d}", "Ɇ", "ᴇ", "⒠", "\u{600}e")
   expect read(glyph) == [Mark { glyph, sign: :e }]
+}
+
+// The planes that are left out hold only ideographs and characters for private use.
+test "no character hides an E or a post that's next to it" {
+  set_time_limit(120s)
+  plane = each(0, 1, 14)
+  for code in plane * 0x1_0000..(plane + 1) * 0x1_0000 {
+    neighbor = Char.of(u32(code)) else continue
+    if signs("{neighbor}") is [:e] | [:post] { continue }
+    found = signs("{neighbor}e{neighbor}/{neighbor}").filter(sign => sign is :e | :post)
+    expect (code, found) == (code, [:e, :post])
+  }
 }
 
 test "case and accents don't change a tune" { expect signs("ÇA Où") == signs("ca ou") }
