@@ -81,7 +81,7 @@ fn sign_of(plain: Char, is_letter_or_digit: Bool) -> Sign {
     '/' => :post
     'a' | 'i' | 'o' | 'u' => :note(pitch_of(plain), vowel_beats)
     ' ' | '-' => :rest(1)
-    ',' | ';' | ':' | '–' | '—' | '、' => :rest(3)
+    ',' | ';' | ':' | '–' | '—' | '―' | '⸺' | '⸻' | '、' => :rest(3)
     '.' | '!' | '?' | '。' => :rest(4)
     else => if is_letter_or_digit { :note(pitch_of(plain), consonant_beats) } else { :rest(0) }
   }
@@ -101,7 +101,10 @@ fn plain_char(glyph: Str) -> Char? {
   if unusual_es.chars.has(unicode.lower_char(base)) { return 'e' }
 
   // Decomposing puts the plain letter first, so É can't slip past the guards in its hat.
-  unicode.lower_char(try unicode.nfkd("{base}").chars.first())
+  plain = try unicode.nfkd("{base}").chars.first()
+
+  // An accent by itself, such as ´, decomposes to one on a space, but it isn't a breath.
+  if plain == ' ' and not base.is_space() { base } else { unicode.lower_char(plain) }
 }
 
 // Returns none for a character that can't be seen, such as a byte-order mark or a control code.

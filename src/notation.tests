@@ -41,7 +41,7 @@ test "every ASCII mark takes the time that README.md gives it, and only letters 
 }
 
 test "a long dash is a pause, and wide punctuation is like the narrow kind" {
-  expect signs("–—") == [:rest(3), :rest(3)]
+  expect signs("–—―⸺⸻") == signs(",,,,,")
   expect signs("、。！？\u{ff0f}…") == signs(",.!?/.")
 }
 
@@ -59,6 +59,15 @@ test "the scale is E major pentatonic, from low to high, and each note is what i
 
 test "punctuation rests, and other symbols take no time" {
   expect signs("-,.?'🌱") == [:rest(1), :rest(3), :rest(4), :rest(4), :rest(0), :rest(0)]
+}
+
+test "an accent by itself takes no time, like the apostrophe that it's often typed for" {
+  expect signs("it´s ¨¯˜") == signs("it's '''")
+  expect signs("a \u{301}b") == signs("a b")
+}
+
+test "a character that stands for several is read as the first" {
+  expect signs("ﬁ™…½") == signs("ft.1")
 }
 
 test "an E in disguise is one E, and keeps its spelling" {
