@@ -20,6 +20,8 @@ pub fn total_beats(score: Score) -> Int { second_round_start(score) + score.beat
 
 fn voice_of(sign: Sign) -> Voice {
   claim every pitch: Pitch { (result == :pluck(pitch)) == (sign.pitch() == some(pitch)) }
+  claim (result is :knock) == (sign is :post)
+  claim (result is :silence) == (sign is :rest(..))
 
   match sign {
     :e => :pluck(:home)
@@ -27,6 +29,19 @@ fn voice_of(sign: Sign) -> Voice {
     :post => :knock
     :rest(_) => :silence
   }
+}
+
+// Whether the string that's plucked at place `at` is stilled at `end`: after six beats, or for the
+// next E if that comes sooner.
+spec fn is_stilled_at(places: [Place], at: Int, end: Int) -> Bool {
+  if not 0 <= at < places.size { return false }
+  end <= places[at].start + 6
+    and (every later in at + 1..places.size {
+      if places[later].sign is :e { end <= places[later].start }
+    })
+    and (end == places[at].start + 6 or any later in at + 1..places.size {
+      places[later].sign is :e and end == places[later].start
+    })
 }
 
 // When each place's sound ends. Strings ring on over later notes, but are stilled for every E. So
@@ -42,6 +57,8 @@ fn ring_ends(score: Score) -> List<Int> {
       every earlier in 0..later { result[earlier] <= place.start }
     }
   }
+
+  claim every at in 0..result.size { is_stilled_at(score.places, at, result[at]) }
 
   var ends = List.filled(score.places.size, 0), next_e = second_round_start(score)
   for at, place in reverse score.places {
@@ -61,6 +78,12 @@ fn ring_ends(score: Score) -> List<Int> {
           and every earlier in at..later { ends[earlier] <= score.places[later].start }
       }
     }
+
+    invariant next_e == score.beats + interval_beats or any later in at..ends.size {
+      score.places[later].sign is :e and next_e == score.places[later].start
+    }
+
+    invariant every i in at..ends.size { is_stilled_at(score.places, i, ends[i]) }
 
     ends[at] = min(place.start + string_beats, next_e)
     if place.sign is :e { next_e = place.start }
@@ -83,6 +106,10 @@ fn second_time(place: Place, end: Int, delay: Int) -> Cue {
   Cue { voice: voice_of(place.sign), start, end: delay + end }
 }
 
+spec fn is_home(voice: Voice) -> Bool {
+  voice is :pluck(pitch) and pitch.semitones_above_home % 12 == 0
+}
+
 // One cue for each place in the first round, and then one for each in the second.
 pub fn cues(score: Score) -> List<Cue> {
   spec size = score.places.size
@@ -90,8 +117,7 @@ pub fn cues(score: Score) -> List<Cue> {
 
   // Every mark keeps its time in both rounds.
   claim every at, place in score.places {
-    result[at].start == place.start
-      and result[size + at].start == score.beats + interval_beats + place.start
+    result[at].start == place.start and result[size + at].start == score.beats + 6 + place.start
   }
 
   // A taken E is silent and then a bell. Any other mark sounds as it's written, both times.
@@ -102,6 +128,27 @@ pub fn cues(score: Score) -> List<Cue> {
       result[at].voice == voice_of(place.sign) and result[size + at].voice == voice_of(place.sign)
     }
   }
+
+  // Only an E that stayed at home plays the home note, in any octave.
+  claim every at, place in score.places {
+    is_home(result[at].voice) == (place.sign is :e and not place.is_taken)
+      and is_home(result[size + at].voice) == (place.sign is :e and not place.is_taken)
+  }
+
+  // A string rings for as long as it may, and that's never less than its mark's own time.
+  claim every at, place in score.places {
+    is_stilled_at(score.places, at, result[at].end)
+      and result[at].end >= place.start + place.sign.beats()
+  }
+
+  // A bell rings for 15 beats. Any other sound lasts as long the second time as it did the first.
+  claim every at, place in score.places {
+    result[size + at].end - result[size + at].start
+      == if place.is_taken { 15 } else { result[at].end - result[at].start }
+  }
+
+  // The first round has died away when the second begins.
+  claim every at in 0..size { result[at].end <= score.beats + 6 }
 
   // There are as many bells as the packet says.
   claim result.count(cue => cue.voice is :bell) == score.taken_count()
