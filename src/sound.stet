@@ -95,9 +95,14 @@ fn to_sample(level: F64) -> i16 {
   i16((level * 32_767.0).round().to_int(-32_767, 32_767) else panic("the instruments are too loud"))
 }
 
-// Passes `emit` the samples of each beat in turn, so that a long tune takes little memory. The cues
-// have to be in order of their starts.
+// Passes `emit` the samples of each beat in turn, so that a long tune takes little memory.
 pub fn play<E>(cues: [Cue], beats: Int, emit: fn([i16]) fails E) {
+  // No sound starts late, or is cut off by the end of the tune.
+  proved require every at in 1..cues.size { cues[at - 1].start <= cues[at].start }
+  proved require every cue in cues { 0 <= cue.start and cue.end <= beats }
+
+  proved require tune.has_headroom(cues)
+
   var recordings = Map<Voice, List<F64>>(), ringing = List<Cue>(), next = 0
   for beat in 0..beats {
     while cues.get(next) is some(cue) and cue.start <= beat {

@@ -34,6 +34,46 @@ test "the notes around an E sound the same whether or not it's taken" {
   }
 }
 
+// The highest and lowest strings, and marks of every length.
+table Piece | text: Str {
+  e         | "e"
+  post      | "/"
+  high      | "z"
+  low       | "u"
+  space     | " "
+  comma     | ","
+}
+
+type Pieces = List<Piece> where it.size <= 10
+
+// A plain mixer, which adds up one sample from every cue.
+fn plain_level(cues: [Cue], at: Int) -> F64 {
+  seconds = F64(at) / 44_100.0
+  var level = 0.0
+  for cue in cues {
+    start = F64(cue.start) * 0.2
+    end = F64(cue.end) * 0.2
+    if start <= seconds < end {
+      level += level_of(cue.voice, seconds - start) * ease((end - seconds) / 0.08)
+    }
+  }
+
+  level
+}
+
+// The test for clipping relies on this, and it carries the claims on `cues` over to the samples.
+test "the mixer plays every cue from its start to its end, and nothing else" (pieces: Pieces) {
+  set_time_limit(120s)
+  sentence = pieces.map(piece => piece.text).join("")
+  score = Score.of(notation.read(sentence))
+  cues = tune.cues(score)
+  samples = samples_of(sentence)
+  expect samples.size == tune.total_beats(score) * beat_samples
+  for at in 0..samples.size by 499 {
+    expect (F64(samples[at]) - 32_767.0 * plain_level(cues, at)).abs() < 0.501
+  }
+}
+
 fn loudest_in_beat(recording: [F64], beat: Int) -> F64 {
   var loudest = 0.0
   for level in recording[beat * beat_samples..(beat + 1) * beat_samples] {
@@ -43,8 +83,9 @@ fn loudest_in_beat(recording: [F64], beat: Int) -> F64 {
   loudest
 }
 
-// At most one sound starts in a beat, and none in the beat after a bell. This finds the loudest
-// such pile of sounds, as if all of their peaks fell together.
+// Every call of `play` has to prove `tune.has_headroom`: at most one sound starts in a beat, and
+// none in the beat after a bell. This finds the loudest such pile, as if all of its peaks fell
+// together.
 test "no sentence can clip" {
   others = (Pitch.all.map(pitch => Voice.pluck(pitch)) + [Voice.knock]).map(voice => record(voice))
   bell_recording = record(:bell)

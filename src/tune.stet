@@ -110,6 +110,25 @@ spec fn is_home(voice: Voice) -> Bool {
   voice is :pluck(pitch) and pitch.semitones_above_home % 12 == 0
 }
 
+// What keeps sounds from piling up: at most one starts in a beat, none starts in the beat after a
+// bell, and each lasts a beat or more but not past its voice's limit. "No sentence can clip", in
+// sound.tests, finds the loudest pile that this allows.
+pub spec fn has_headroom(cues: [Cue]) -> Bool {
+  (every cue in cues {
+    if cue.voice is not :silence {
+      1 <= cue.end - cue.start <= if cue.voice is :bell { bell_beats } else { string_beats }
+    }
+  })
+    and every later in 0..cues.size {
+      every earlier in 0..later {
+        if cues[earlier].voice is not :silence {
+          cues[later].start - cues[earlier].start
+            >= if cues[earlier].voice is :bell { 2 } else { 1 }
+        }
+      }
+    }
+}
+
 // One cue for each place in the first round, and then one for each in the second.
 pub fn cues(score: Score) -> List<Cue> {
   spec size = score.places.size
@@ -165,6 +184,8 @@ pub fn cues(score: Score) -> List<Cue> {
   // The mixer gets the cues in order, and the end of the file cuts none of them off.
   claim every at in 1..result.size { result[at - 1].start <= result[at].start }
   claim every cue in result { 0 <= cue.start <= cue.end <= total_beats(score) }
+
+  claim has_headroom(result)
 
   ends = ring_ends(score)
   delay = second_round_start(score)
