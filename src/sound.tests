@@ -112,3 +112,28 @@ test "every sound starts and ends without a click" {
   expect samples.first_items(4).all(sample => Int(sample).abs() < 10)
   expect samples.last_items(4).all(sample => Int(sample).abs() < 10)
 }
+
+// Taking differences six times leaves little of a sound as low as these: at most about 30 from the
+// overtones, and 32 from rounding. But it turns a step in the wave into a spike ten times as high.
+fn has_click(samples: [i16]) -> Bool {
+  silence = List.filled(6, 0)
+  var wave = silence + samples.map(sample => Int(sample)) + silence
+  for _ in 0..6 {
+    wave = List.filled_by(wave.size - 1, at => wave[at + 1] - wave[at])
+  }
+
+  wave.any(difference => difference.abs() > 64)
+}
+
+expect has_click(List.filled(100, i16(10)))
+
+// A tune is a sum of these sounds, so it has no click that they don't.
+test "no sound clicks anywhere, however long it rings" {
+  set_time_limit(120s)
+  voice = each(Pitch.all.map(pitch => Voice.pluck(pitch)) + [Voice.knock, Voice.bell])
+  for beats in 1..=if voice is :bell { tune.bell_beats } else { tune.string_beats } {
+    var samples = List<i16>()
+    play([Cue { voice, start: 0, end: beats }], beats, beat => samples.extend(beat))
+    expect not has_click(samples)
+  }
+}
