@@ -38,3 +38,13 @@ pub fn encode(samples: [i16]) -> List<u8> {
 expect encode([1, -2]) == [1, 0, 0xfe, 0xff]
 expect header(44_100, 3).size == 44
 expect header(44_100, max_samples).le32(4) == 0xffff_fffe
+
+test "every field of the header is as the format defines it" {
+  bytes = header(44_100, 3)
+  expect bytes[..4] == "RIFF".bytes and bytes.le32(4) == 42
+  expect bytes[8..16] == "WAVEfmt ".bytes and bytes.le32(16) == 16
+  expect bytes.le16(20) == 1 and bytes.le16(22) == 1
+  expect bytes.le32(24) == 44_100 and bytes.le32(28) == 88_200
+  expect bytes.le16(32) == 2 and bytes.le16(34) == 16
+  expect bytes[36..40] == "data".bytes and bytes.le32(40) == 6
+}

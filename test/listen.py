@@ -2,6 +2,7 @@
 """Listens to the built program's WAV, and checks it against the notation as README.md gives it."""
 import array
 import cmath
+import math
 import os
 import string
 import subprocess
@@ -11,7 +12,13 @@ RATE = 44100
 BEAT = RATE // 5
 HOME = 329.63
 BELL = HOME / 2
-PAUSES = {" ": 1, ",": 3, "/": 3, ".": 4}
+PAUSES = {" ": 1, "-": 1, ",": 3, ";": 3, ":": 3, "–": 3, "—": 3, "/": 3, ".": 4, "!": 4, "?": 4, "'": 0}
+
+# The notes' frequencies at concert pitch, as any table of them has it.
+HERTZ = {
+    "gjuy": 246.94, "bdps": 277.18, "e": HOME, "lnr": 369.99, "hio": 415.30,
+    "cmtv": 493.88, "afw": 554.37, "kx": 739.99, "qz": 830.61,
+}
 
 
 def play(sentence):
@@ -27,6 +34,20 @@ def strength(samples, beat, hertz):
     turn = -2j * cmath.pi * hertz / RATE
     heard = samples[beat * BEAT:(beat + 1) * BEAT]
     return abs(sum(sample * cmath.exp(turn * at) for at, sample in enumerate(heard))) / BEAT / 16384
+
+
+def check_tuning(samples, beat, hertz):
+    """The sound in a beat is within five cents of a frequency, and isn't the octave below."""
+    # Fading the ends keeps the overtones from pulling the peak aside.
+    heard = samples[beat * BEAT:(beat + 1) * BEAT]
+    faded = [sample * 2 * math.sin(math.pi * at / BEAT) ** 2 for at, sample in enumerate(heard)]
+    below, flat, true, sharp = (strength(faded, 0, hertz * 2 ** (cents / 1200)) for cents in (-1200, -10, 0, 10))
+    assert true > max(0.1, flat, sharp, 4 * below), (hertz, below, flat, true, sharp)
+
+
+def sounding(samples):
+    """A character for each beat: x if there's any sound in it, or else a dot."""
+    return "".join("x" if any(samples[at:at + BEAT]) else "." for at in range(0, len(samples), BEAT))
 
 
 def check_bells(sentence):
@@ -50,6 +71,24 @@ check_bells("we were here / we were free")
 check_bells("/eeee, the bee / sleeps.")
 check_bells("a calm wind / drifts on")
 check_bells("the end")
+check_bells("/e;e:e–e—e-e!e?e'e")
+
+for letters, hertz in HERTZ.items():
+    for letter in letters:
+        check_tuning(play(letter), 0, hertz)
+check_tuning(play("/e"), 5 + 6 + 3, BELL)
+
+# A string rings for six beats, or until an E. A post knocks twice, and a bell rings for 15 beats.
+assert sounding(play("t")) == "xxxxxx." * 2 + "." * 9
+assert sounding(play("t/e")) == "xxxx........" + "xxxx" + "x" * 15 + ".."
+knocks = play("/")
+peaks = [max(knocks[at:at + BEAT // 2]) for at in range(0, 3 * BEAT, BEAT // 2)]
+assert [peak > 1000 for peak in peaks] == [True, False, True, False, False, False], peaks
+
+# With nothing taken, the second round is the first again, sample for sample.
+both = play("the bee / hums")
+second = (20 + 6) * BEAT
+assert both[:second] == both[second:2 * second]
 
 for letter in string.ascii_lowercase + string.digits:
     at_home = strength(play(letter), 0, HOME) > 0.05
