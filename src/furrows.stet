@@ -18,11 +18,17 @@ pub const shapes: Html = embed "art/plants.svg"
 
 const petal_colors: List<Text> = ["#7d86d6", "#e58a9c", "#a982cf", "#f0a35e", "#6aa8d8"]
 
+// Whether there are enough columns for these places.
+pub spec fn fits(furrow: [Place]) -> Bool {
+  furrow.size <= columns or (furrow.size == columns + 1 and furrow[columns].glyph == " ")
+}
+
 // How many places go in the next furrow. It ends after a word if it can, and it prefers to end at
 // a border post that's past the middle.
 fn next_size(rest: [Place]) -> Int {
   require not rest.is_empty()
   claim 1 <= result <= min(rest.size, columns + 1)
+  claim fits(rest[..result])
 
   if rest.size <= columns { return rest.size }
   for at in reverse columns / 2..=columns {
@@ -41,7 +47,7 @@ spec fn all_sown(furrows: [List<Place>]) -> [Place] {
 pub fn split(places: [Place]) -> List<List<Place>> {
   // Every place is sown once, in order.
   claim all_sown(result) == places
-  claim every furrow in result { 1 <= furrow.size <= columns + 1 }
+  claim every furrow in result { 1 <= furrow.size <= columns + 1 and fits(furrow) }
 
   var furrows = List<List<Place>>(), sown = 0
   while sown < places.size {
@@ -54,6 +60,14 @@ pub fn split(places: [Place]) -> List<List<Place>> {
 }
 
 fn stem_height(pitch: Pitch) -> Int { 20 + 9 * Int(pitch) }
+
+claim every low: Pitch {
+  every high: Pitch {
+    if low.semitones_above_home < high.semitones_above_home {
+      0 < stem_height(low) < stem_height(high) < ground
+    }
+  }
+}
 
 fn sprout(pitch: Pitch, beats: Int) -> Html {
   top = -stem_height(pitch)
@@ -107,13 +121,30 @@ fn stave() -> Html {
   Html.join(lines)
 }
 
+// Where the middle of each place's plant goes, across the furrow.
+fn positions(furrow: [Place]) -> List<Int> {
+  proved require fits(furrow)
+  claim result.size == furrow.size
+
+  // The plants go from left to right, and each has a column to itself.
+  claim every at in 1..result.size { result[at] - result[at - 1] >= column_width }
+
+  // All but a space are on the soil, which art/plants.svg draws from -320 to 320.
+  claim every at, place in furrow {
+    if place.glyph != " " { result[at].abs() + column_width / 2 <= 320 }
+  }
+
+  width = if furrow.last()?.glyph == " " { furrow.size - 1 } else { furrow.size }
+  List.filled_by(furrow.size, column => column * column_width - (width - 1) * column_width / 2)
+}
+
 // Draws a furrow in the strip that begins at `top`, centered on x = 0.
 pub fn draw(furrow: [Place], top: Int) -> Html {
-  width = if furrow.last()?.glyph == " " { furrow.size - 1 } else { furrow.size }
+  proved require fits(furrow)
+
   var plants = List<Html>()
-  for column, place in furrow {
-    x = column * column_width - (width - 1) * column_width / 2
-    plants.push("<g transform='translate({x})'>{plant(place, column)}</g>\n")
+  for column, x in positions(furrow) {
+    plants.push("<g transform='translate({x})'>{plant(furrow[column], column)}</g>\n")
   }
 
   "<g transform='translate(0 {top + ground})'>{stave()}<use href='#soil'/>\n{plants}</g>\n"
