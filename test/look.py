@@ -1,15 +1,30 @@
 #!/usr/bin/env python3
-"""Reads the built program's packet as XML, and checks what's drawn on it."""
+"""Reads the built program's packet as XML, and checks what's drawn on it, and where."""
 import os
 import subprocess
 import xml.etree.ElementTree as xml
+from itertools import pairwise
+
+import drawing
 
 SVG = "{http://www.w3.org/2000/svg}"
 
 
-def check_packet(sentence, sown, bells):
+def draw(sentence):
     subprocess.run([os.environ["PROGRAM"]], input=sentence.encode(), check=True, stdout=subprocess.DEVNULL)
-    packet = xml.parse("note/packet.svg").getroot()
+    return xml.parse("note/packet.svg").getroot()
+
+
+def furrows_of(picture):
+    return [part for part in picture.parts if part.having("href", "#soil")]
+
+
+def plants_of(furrow):
+    return [part for part in furrow.parts if drawing.tag(part.element) == "g"]
+
+
+def check_packet(sentence, sown, bells):
+    packet = draw(sentence)
     texts = list(packet.iter(SVG + "text"))
     assert "".join(text.text for text in texts if "seed" in text.get("class", "")) == sown
     assert f"Contents: {bells:,} bells" in [text.text for text in texts]
@@ -25,7 +40,52 @@ def check_packet(sentence, sown, bells):
         assert (hole.get("href"), flower.get("href")) == ("#hole", "#flower")
         assert hole.get("x") == flower.get("x") and int(flower.get("y")) < 0
 
+    check_layout(packet)
+
+
+def check_layout(packet):
+    """Everything is on the packet, and nothing hides the furrows or the label."""
+    picture = drawing.measure(packet)
+    view = [picture.left, picture.top, picture.right - picture.left, picture.bottom - picture.top]
+    assert drawing.numbers(packet.get("viewBox")) == view
+    assert [float(packet.get("width")), float(packet.get("height"))] == view[2:]
+
+    _backdrop, _shadow, paper, *printed = picture.parts
+    assert all(paper.holds(part) for part in printed)
+
+    furrows = furrows_of(picture)
+    (label,) = [part for part in printed if "Contents: " in "".join(part.element.itertext())]
+    for upper, lower in pairwise(furrows + [label]):
+        assert upper.bottom <= lower.top
+    for part in furrows + [label]:
+        assert not any(other.overlaps(part) for other in printed if other is not part)
+
+    card, *lines = label.parts
+    assert drawing.tag(card.element) == "rect" and all(card.holds(line) for line in lines)
+    assert all(upper.bottom <= lower.top for upper, lower in pairwise(lines))
+    for furrow in furrows:
+        check_furrow(furrow)
+
+
+def check_furrow(furrow):
+    (soil,) = furrow.having("href", "#soil")
+    plants = plants_of(furrow)
+    assert furrow.parts[len(furrow.parts) - len(plants) - 1] is soil, "the soil is painted over a plant"
+    for left, right in pairwise(plants):
+        # Only a post, which leans, reaches into the next column.
+        assert left.right <= (right.x if left.having("href", "#post") else right.left)
+    for plant in plants:
+        assert soil.left <= plant.left and plant.right <= soil.right
+        for sown in plant.having("href", "#hole") + plant.having("class", "seed") + plant.having("class", "seed home"):
+            assert soil.y <= sown.top and sown.bottom <= soil.bottom and sown.x == plant.x
+        for flower in plant.having("href", "#flower"):
+            assert flower.bottom < soil.y and flower.x == plant.x
+
 
 check_packet("we were here / we were free", "wewereherewwrfr", 5)
 check_packet("<a href='x'>&amp;\x01]]>", "<ahref='x'>&amp;]]>", 0)
 check_packet("/" + "bee" * 500, "b" * 500, 1000)
+check_packet("e", "e", 0)
+check_packet("no stop / or hold up", "nostoporholdup", 0)
+check_packet("hello / world", "helloworld", 0)
+check_packet("/eeeeeeeeeeeeeeeee quizquizquizquizqu e" + " " * 40 + "e", "quizquizquizquizqu", 19)
