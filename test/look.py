@@ -82,6 +82,41 @@ def check_furrow(furrow):
             assert flower.bottom < soil.y and flower.x == plant.x
 
 
+def check_sprouts():
+    """Each sprout is as tall as its note is high in README.md's table, with a leaf for each beat."""
+    heights = []
+    for letters in ["gjuy", "bdps", "e", "lnr", "hio", "cmtv", "afw", "kx", "qz"]:
+        (furrow,) = furrows_of(drawing.measure(draw(letters)))
+        tops = set()
+        for letter, plant in zip(letters, plants_of(furrow), strict=True):
+            (stem,) = plant.having("class", "stem")
+            tops.add(stem.top)
+            leaves = plant.having("href", "#leaf")
+            assert len(leaves) == (2 if letter in "aeiou" else 1), letter
+            assert all((leaf.x, leaf.y) == (plant.x, stem.top) for leaf in leaves), letter
+            assert not any(one.overlaps(other) for one, other in pairwise(leaves)), letter
+
+        (top,) = tops
+        (golden_twine,) = furrow.having("class", "twine home")
+        assert (top == golden_twine.top) == (letters == "e"), letters
+        heights.append(furrow.y - top)
+
+    assert all(0 < lower < higher for lower, higher in pairwise(heights)), heights
+
+
+def check_sown_in_order(sentence, expected):
+    """Reads the furrows back, with a _ for each hole. Nothing is drawn for a space."""
+    def read(plant):
+        if plant.having("href", "#hole"):
+            return "_"
+        return "/" if plant.having("href", "#post") else "".join(plant.element.itertext())
+
+    furrows = furrows_of(drawing.measure(draw(sentence)))
+    assert ["".join(read(plant) for plant in plants_of(furrow)) for furrow in furrows] == expected
+
+
+check_sprouts()
+check_sown_in_order("We were here / we were free, / Éa!", ["Wewerehere/", "w_w_r_fr__,/", "_a!"])
 check_packet("we were here / we were free", "wewereherewwrfr", 5)
 check_packet("<a href='x'>&amp;\x01]]>", "<ahref='x'>&amp;]]>", 0)
 check_packet("/" + "bee" * 500, "b" * 500, 1000)
