@@ -24,6 +24,11 @@ table Refusal | message: LogLine {
   too_long    | "the tune would be too long for a WAV file, which holds about 13 hours"
 }
 
+// Files are only written whole and under a lock, and the tune goes first.
+claim never uses files except [io.read_stdin, io.make_folders, io.lock, io.save_with, io.save]
+claim before io.save_with(_, _, _) { io.lock returned _ }
+claim before io.save(_, _, _) { io.save_with returned _ }
+
 fn read_sentence(words: [Text]) -> List<notation.Mark> {
   bytes = if words.is_empty() { io.read_stdin() } else { system.raw_name_bytes(words.join(" ")) }
   marks = notation.read(bytes.utf8() else fail Refusal.not_utf8)
@@ -32,6 +37,8 @@ fn read_sentence(words: [Text]) -> List<notation.Mark> {
 }
 
 fn save_tune(path: Path, score: Score, samples: wav.SampleCount) {
+  proved require samples == tune.total_beats(score) * sound.beat_samples
+
   io.save_with(path, add => {
     add(wav.header(sound.sample_rate, samples))
     sound.play(tune.cues(score), tune.total_beats(score), beat => add(wav.encode(beat)))
@@ -50,6 +57,10 @@ fn save(folder: Path, score: Score) {
 }
 
 fn run(options: Options) {
+  // A sentence that's refused leaves nothing behind, and no receipt is given for unsaved files.
+  claim if fails Refusal(_) { io.make_folders never called and io.save_with never called }
+  claim before Console.print(_) { io.save returned _ }
+
   score = Score.of(read_sentence(options.words))
   folder: Path = if options.out is some(out) { out.path() } else { "note" }
   save(folder, score)

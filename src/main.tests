@@ -1,6 +1,7 @@
 // These tests run the real main on a simulated machine.
 import server/scenarios {
-  CommandResult, check_concurrent, read_file, read_file_bytes, run_command, write_file,
+  CommandResult, check_concurrent, power_loss, read_file, read_file_bytes, run_command,
+  set_disk_fault, write_file,
 }
 
 fn with_tool(scene: fn()) { scenarios.run(main, autostart: false, scene) }
@@ -25,6 +26,7 @@ test "the receipt says why nothing was taken" with scenarios {
   with_tool(() => {
     expect run_command("hello world").stdout.contains("0 bells. This sentence never left home.")
     expect run_command("hello / world").stdout.contains("0 bells. Every E stayed at home")
+    expect not run_command("hello / world").stdout.contains("Stamp")
     expect run_command("a / b").stdout.contains("wave it through.\nStamp: Nothing to declare\n")
   })
 }
@@ -78,4 +80,39 @@ test "a tune that no WAV can hold is refused" with scenarios {
 
 test "two runs at once leave a tune and a packet that belong together" with scenarios {
   with_tool(() => check_concurrent("a", "/e"))
+}
+
+// Which of these folders note's tune is the same as, and then which its packet is.
+fn saved_from(folders: [Text]) -> List<Text> {
+  ["tune.wav", "packet.svg"].map(name => {
+    saved = read_file_bytes("note/{name}") else return "missing"
+    folders.first_where(folder => read_file_bytes("{folder}/{name}") == saved) else "damaged"
+  })
+}
+
+test "whatever fails, each file is whole, and the packet is never newer than the tune"
+    with scenarios {
+  set_time_limit(120s)
+  with_tool(() => {
+    for command in ["a -o old", "/e -o new", "a"] { expect run_command(command).exit_code == 0 }
+    result = simulate(() => run_command("/e"))
+    power_loss()
+
+    saved = saved_from(["old", "new"])
+    expect saved == ["old", "old"] or saved == ["new", "old"] or saved == ["new", "new"]
+    if result.exit_code == 0 { expect saved == ["new", "new"] }
+
+    expect run_command("/e").exit_code == 0
+    expect saved_from(["old", "new"]) == ["new", "new"]
+  })
+}
+
+test "a full disk is reported, and leaves the old files" with scenarios {
+  with_tool(() => {
+    for command in ["a -o old", "a"] { expect run_command(command).exit_code == 0 }
+    set_disk_fault(:full)
+    result = run_command("/e")
+    expect result.exit_code == 1 and result.stdout == "" and result.stderr.contains("tune.wav")
+    expect saved_from(["old"]) == ["old", "old"]
+  })
 }
