@@ -35,3 +35,10 @@ test "the packet is stamped if the sentence has no E" (pieces: List<Piece>) {
   svg = draw(score_of(pieces.map(piece => piece.text).join("")))
   expect svg.contains("id=\"stamp\"") == not pieces.any(piece => piece.has_e)
 }
+
+test "the packet says what the receipt does" {
+  score = score_of(each("a / b", "me", "me /", "/ me"))
+  svg = draw(score)
+  expect svg.contains(">{receipt.remark(score)}</text>")
+  expect svg.contains(">Nothing to declare</text>") == score.earns_stamp()
+}

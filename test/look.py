@@ -23,6 +23,10 @@ def plants_of(furrow):
     return [part for part in furrow.parts if drawing.tag(part.element) == "g"]
 
 
+def brightness(shape):
+    return sum(bytes.fromhex(shape.element.get("fill").removeprefix("#"))) / (3 * 255)
+
+
 def check_packet(sentence, sown, bells):
     packet = draw(sentence)
     texts = list(packet.iter(SVG + "text"))
@@ -63,6 +67,9 @@ def check_layout(packet):
     card, *lines = label.parts
     assert drawing.tag(card.element) == "rect" and all(card.holds(line) for line in lines)
     assert all(upper.bottom <= lower.top for upper, lower in pairwise(lines))
+    for line in lines:
+        if any(line.element.itertext()):
+            assert brightness(card) - brightness(line) > 0.4, "the ink is too pale"
     for furrow in furrows:
         check_furrow(furrow)
 
