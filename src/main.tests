@@ -94,15 +94,15 @@ test "whatever fails, each file is whole, and the packet is never newer than the
     with scenarios {
   set_time_limit(120s)
   with_tool(() => {
-    for command in ["a -o old", "/e -o new", "a"] { expect run_command(command).exit_code == 0 }
-    result = simulate(() => run_command("/e"))
+    for command in ["a -o old", "t -o new", "a"] { expect run_command(command).exit_code == 0 }
+    result = simulate(() => run_command("t"))
     power_loss()
 
     saved = saved_from(["old", "new"])
     expect saved == ["old", "old"] or saved == ["new", "old"] or saved == ["new", "new"]
     if result.exit_code == 0 { expect saved == ["new", "new"] }
 
-    expect run_command("/e").exit_code == 0
+    expect run_command("t").exit_code == 0
     expect saved_from(["old", "new"]) == ["new", "new"]
   })
 }
