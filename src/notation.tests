@@ -95,6 +95,20 @@ test "a word in capitals has the same tune, even where two small letters share a
   expect signs("kırmızı") == signs("KIRMIZI")
 }
 
+// Only the first two planes have letters with a case.
+test "every letter sounds like its capital, and like its small letter" {
+  set_time_limit(120s)
+  for code in 0..0x2_0000 {
+    letter = Char.of(u32(code)) else continue
+    if not unicode.is_letter(letter) { continue }
+    for other in [unicode.upper_char(letter), unicode.lower_char(letter)] {
+      if other != letter {
+        expect (letter, signs("{letter}")) == (letter, signs("{other}"))
+      }
+    }
+  }
+}
+
 test "digits and other alphabets play, but never at home" {
   for sign in signs("1984даεж日本æß") { expect sign is :note(pitch, 1) and pitch != :home }
 }
