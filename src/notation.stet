@@ -93,6 +93,11 @@ fn is_prefix(c: Char) -> Bool { unicode.grapheme_count("{c}e") == 1 }
 // The Latin Es that don't decompose to a plain e, and then any accents.
 const unusual_es = "ɇᴇᶒⱸꬲꬳꬴ⒠🄔🅔🅴"
 
+// Goes by way of the capital, since two small letters can share one, as σ and ς do.
+fn without_case(c: Char) -> Char {
+  if unicode.is_letter(c) { unicode.lower_char(unicode.upper_char(c)) } else { c }
+}
+
 // The character that a glyph is read as, in lower case and without its accents. Returns none if
 // all of the glyph is invisible.
 fn plain_char(glyph: Str) -> Char? {
@@ -104,7 +109,7 @@ fn plain_char(glyph: Str) -> Char? {
   plain = try unicode.nfkd("{base}").chars.first()
 
   // An accent by itself, such as ´, decomposes to one on a space, but it isn't a breath.
-  if plain == ' ' and not base.is_space() { base } else { unicode.lower_char(plain) }
+  if plain == ' ' and not base.is_space() { base } else { without_case(plain) }
 }
 
 // Returns none for a character that can't be seen, such as a byte-order mark or a control code.
