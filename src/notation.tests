@@ -90,6 +90,11 @@ test "no character hides an E or a post that's next to it" {
 
 test "case and accents don't change a tune" { expect signs("ÇA Où") == signs("ca ou") }
 
+test "a stroke through a letter doesn't change a tune" {
+  expect signs("Łódź") == signs("Lodz")
+  expect signs("søn đi") == signs("son di")
+}
+
 test "a word in capitals has the same tune, even where two small letters share a capital" {
   expect signs("οδος") == signs("ΟΔΟΣ")
   expect signs("kırmızı") == signs("KIRMIZI")
