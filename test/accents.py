@@ -1,0 +1,29 @@
+#!/usr/bin/env python3
+"""Plays every accented Latin letter on the built program. Unicode's names say which they are."""
+import os
+import re
+import string
+import subprocess
+import sys
+import unicodedata
+from pathlib import Path
+
+names = {chr(code): name for code in range(sys.maxunicode + 1) if (name := unicodedata.name(chr(code), ""))}
+
+
+def named(pattern):
+    regex = re.compile(pattern)
+    return "".join(char for char, name in names.items() if regex.fullmatch(name))
+
+
+def play(sentence):
+    subprocess.run([os.environ["PROGRAM"]], input=sentence.encode(), check=True, stdout=subprocess.DEVNULL)
+    return Path("note/tune.wav").read_bytes()
+
+
+wrong = []
+for letter in string.ascii_uppercase:
+    accented = named(f"LATIN (SMALL|CAPITAL) LETTER {letter}( WITH .*| BAR)")
+    if play(accented) != play(letter * len(accented)):
+        wrong += [char for char in accented if play(char) != play(letter)]
+assert not wrong, f"{len(wrong)} letters don't sound like their plain ones: {''.join(wrong)}"
