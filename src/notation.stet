@@ -93,6 +93,19 @@ fn is_prefix(c: Char) -> Bool { unicode.grapheme_count("{c}e") == 1 }
 // The Latin Es that don't decompose to a plain e, and then any accents.
 const unusual_es = "ɇᴇᶒⱸꬲꬳꬴ⒠🄔🅔🅴"
 
+// Unicode doesn't decompose a letter with a stroke, a hook or a tail. Each word here is a plain
+// letter, and then its forms that have one.
+const stroked_letters = """
+  aᶏⱥ bƀƃɓᵬᶀꞗ cƈȼɕꞓꞔ𝼝 dđƌȡɖɗᵭᶁᶑꟈ fƒᵮᶂꞙ gǥɠᶃꞡ hħɦⱨꞕ iɨᶖ𝼚 jɉʝ kƙᶄⱪꝁꝃꝅꞣ lłƚȴɫɬɭᶅⱡꝉꞎꬷꬸꬹ𝼑𝼓
+  mɱᵯᶆꬺ nƞȵɲɳᵰᶇꞑꞥꬻ oøɵⱺꝋꝍ𝼛 pƥᵱᵽᶈꝑꝓꝕ qɋʠꝗꝙ rɍɼɽɾᵲᵳᶉꞧꭉ𝼖 sȿʂᵴᶊꞩꟊ𝼞 tŧƫƭȶʈᵵⱦ𝼉 uʉᶙꞹꭎꭒ
+  vʋᶌⱱⱴꝟ wⱳ xᶍꭖꭗꭘꭙ yƴɏỿꭚ zƶȥɀʐʑᵶᶎⱬ
+  """
+
+fn without_stroke(c: Char) -> Char {
+  forms = stroked_letters.words().first_where(word => word.chars.has(c)) else return c
+  Char(forms[0])
+}
+
 // Goes by way of the capital, since two small letters can share one, as σ and ς do.
 fn without_case(c: Char) -> Char {
   if unicode.is_letter(c) { unicode.lower_char(unicode.upper_char(c)) } else { c }
@@ -109,7 +122,7 @@ fn plain_char(glyph: Str) -> Char? {
   plain = try unicode.nfkd("{base}").chars.first()
 
   // An accent by itself, such as ´, decomposes to one on a space, but it isn't a breath.
-  if plain == ' ' and not base.is_space() { base } else { without_case(plain) }
+  if plain == ' ' and not base.is_space() { base } else { without_stroke(without_case(plain)) }
 }
 
 // Returns none for a character that can't be seen, such as a byte-order mark or a control code.
