@@ -130,3 +130,8 @@ test "white space at the ends is left out, even behind something invisible" {
   expect read("\u{feff} a b \u{200b}\n") == read("a b")
   expect read("\u{feff} \u{200b}").is_empty()
 }
+
+test "a space is still white space when an invisible character is joined to it" {
+  expect read(" \u{200c}a b \u{fe0f}") == read("a b")
+  expect read(" \u{200d}").is_empty()
+}
