@@ -135,3 +135,20 @@ test "a space is still white space when an invisible character is joined to it" 
   expect read(" \u{200c}a b \u{fe0f}") == read("a b")
   expect read(" \u{200d}").is_empty()
 }
+
+// A breath has to be a plain space too, since furrows end at those.
+test "no invisible character changes white space, wherever it's put" {
+  set_time_limit(120s)
+  for code in 0..=0x10_ffff {
+    unseen = Char.of(u32(code)) else continue
+    if not unicode.is_default_ignorable(unseen) { continue }
+    for space in [" ", "\n", "\u{a0}", "\u{3000}"] {
+      gap = "{unseen}{space}{unseen}"
+      expect (code, read(gap)) == (code, [])
+
+      marks = read("{gap}a{gap}b{gap}")
+      expect (code, marks.map(mark => mark.sign)) == (code, signs("a b"))
+      expect (code, marks[1].glyph) == (code, " ")
+    }
+  }
+}
