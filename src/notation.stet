@@ -111,10 +111,9 @@ fn without_case(c: Char) -> Char {
   if unicode.is_letter(c) { unicode.lower_char(unicode.upper_char(c)) } else { c }
 }
 
-// The character that a glyph is read as, in lower case and without its accents. Returns none if
-// all of the glyph is invisible.
-fn plain_char(glyph: Str) -> Char? {
-  visible = glyph.chars.filter(c => not unicode.is_default_ignorable(c))
+// The character that a glyph is read as, in lower case and without its accents. `visible` is the
+// glyph less its invisible characters. Returns none if that leaves nothing.
+fn plain_char(visible: [Char]) -> Char? {
   base = visible.first_where(c => not is_prefix(c)) else try visible.first()
   if unusual_es.chars.has(unicode.lower_char(base)) { return 'e' }
 
@@ -127,10 +126,11 @@ fn plain_char(glyph: Str) -> Char? {
 
 // Returns none for a character that can't be seen, such as a byte-order mark or a control code.
 fn read_mark(glyph: Str) -> Mark? {
-  if glyph.chars.all(c => c.is_space()) { return Mark { glyph: " ", sign: sign_of(' ', false) } }
+  visible = glyph.chars.filter(c => not unicode.is_default_ignorable(c))
+  plain = try plain_char(visible)
+  if visible.all(c => c.is_space()) { return Mark { glyph: " ", sign: sign_of(' ', false) } }
   if glyph.chars.any(c => c.is_unsafe_to_print()) { return none }
 
-  plain = try plain_char(glyph)
   Mark { glyph, sign: sign_of(plain, unicode.is_letter(plain) or unicode.is_digit(plain)) }
 }
 
