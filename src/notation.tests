@@ -66,6 +66,8 @@ test "an accent by itself takes no time, like the apostrophe that it's often typ
   expect signs("a \u{301}b") == signs("a b")
 }
 
+test "a circumflex or a caron by itself isn't played" { expect signs("ˆˇ") == signs("^^") }
+
 test "a character that stands for several is read as the first" {
   expect signs("ﬁ™…½") == signs("ft.1")
 }
