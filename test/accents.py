@@ -27,3 +27,11 @@ for letter in string.ascii_uppercase:
     if play(accented) != play(letter * len(accented)):
         wrong += [char for char in accented if play(char) != play(letter)]
 assert not wrong, f"{len(wrong)} letters don't sound like their plain ones: {''.join(wrong)}"
+
+# An accent by itself is sown, but not played. Those that combine are part of the letter before them.
+accents = named(".*(ACCENT|MACRON|CARON|BREVE|DIAERESIS|TILDE|CEDILLA|OGONEK|YPOGEGRAMMENI)")
+lone = [char for char in accents if unicodedata.category(char) in ("Lm", "Sk") and " WITH " not in names[char]]
+assert len(lone) > 20
+silence = play("'")
+wrong = [names[char] for char in lone if play(char) != silence]
+assert not wrong, wrong
