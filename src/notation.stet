@@ -124,6 +124,13 @@ fn plain_char(visible: [Char]) -> Char? {
   if plain == ' ' and not base.is_space() { base } else { without_stroke(without_case(plain)) }
 }
 
+// Accents by themselves, which Unicode counts as letters.
+const lone_accents = "ˆˇˉˊ\u{02cb}ˍˎˏͺⸯꞈ"
+
+fn is_played(plain: Char) -> Bool {
+  (unicode.is_letter(plain) and not lone_accents.chars.has(plain)) or unicode.is_digit(plain)
+}
+
 // Returns none for a character that can't be seen, such as a byte-order mark or a control code.
 fn read_mark(glyph: Str) -> Mark? {
   visible = glyph.chars.filter(c => not unicode.is_default_ignorable(c))
@@ -131,7 +138,7 @@ fn read_mark(glyph: Str) -> Mark? {
   if visible.all(c => c.is_space()) { return Mark { glyph: " ", sign: sign_of(' ', false) } }
   if glyph.chars.any(c => c.is_unsafe_to_print()) { return none }
 
-  Mark { glyph, sign: sign_of(plain, unicode.is_letter(plain) or unicode.is_digit(plain)) }
+  Mark { glyph, sign: sign_of(plain, is_played(plain)) }
 }
 
 pub fn read(sentence: Str) -> List<Mark> {
