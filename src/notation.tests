@@ -45,6 +45,10 @@ test "a long dash is a pause, and wide punctuation is like the narrow kind" {
   expect signs("、。！？\u{ff0f}…") == signs(",.!?/.")
 }
 
+test "a typeset hyphen is a breath, and a figure dash is a pause" {
+  expect signs("a\u{2010}b\u{2011}c\u{2012}d") == signs("a-b-c,d")
+}
+
 test "the scale is E major pentatonic, from low to high, and each note is what it's called" {
   semitones_above_c =
     Map<Text, Int>.of_pairs([("C#", 1), ("E", 4), ("F#", 6), ("G#", 8), ("B", 11)])
