@@ -49,6 +49,15 @@ test "a typeset hyphen is a breath, and a figure dash is a pause" {
   expect signs("a\u{2010}b\u{2011}c\u{2012}d") == signs("a-b-c,d")
 }
 
+test "no hyphen or dash runs two words together" {
+  for code in 0..0x2_0000 {
+    dash = Char.of(u32(code)) else continue
+    if unicode.category(dash) is :dash_punctuation {
+      expect signs("{dash}") is [:rest(1)] | [:rest(3)]
+    }
+  }
+}
+
 test "the scale is E major pentatonic, from low to high, and each note is what it's called" {
   semitones_above_c =
     Map<Text, Int>.of_pairs([("C#", 1), ("E", 4), ("F#", 6), ("G#", 8), ("B", 11)])
