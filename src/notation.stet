@@ -67,8 +67,11 @@ fn pitch_of(letter: Char) -> AwayPitch {
   }
 }
 
+// What decides the sign of a character that the notation doesn't list.
+type Kind = letter_or_digit | dash | other
+
 // `plain` is a character in lower case, without its accents.
-fn sign_of(plain: Char, is_letter_or_digit: Bool) -> Sign {
+fn sign_of(plain: Char, kind: Kind) -> Sign {
   claim never panics
   claim (result is :e) == (plain == 'e')
   claim (result is :post) == (plain == '/')
@@ -81,9 +84,13 @@ fn sign_of(plain: Char, is_letter_or_digit: Bool) -> Sign {
     '/' => :post
     'a' | 'i' | 'o' | 'u' => :note(pitch_of(plain), vowel_beats)
     ' ' | '-' => :rest(1)
-    ',' | ';' | ':' | '–' | '—' | '―' | '⸺' | '⸻' | '、' => :rest(3)
+    ',' | ';' | ':' | '‒' | '–' | '—' | '―' | '⸺' | '⸻' | '、' => :rest(3)
     '.' | '!' | '?' | '。' => :rest(4)
-    else => if is_letter_or_digit { :note(pitch_of(plain), consonant_beats) } else { :rest(0) }
+    else => match kind {
+      :letter_or_digit => :note(pitch_of(plain), consonant_beats)
+      :dash => :rest(1)
+      :other => :rest(0)
+    }
   }
 }
 
@@ -127,18 +134,20 @@ fn plain_char(visible: [Char]) -> Char? {
 // Accents by themselves, which Unicode counts as letters.
 const lone_accents = "ˆˇˉˊ\u{02cb}ˍˎˏͺⸯꞈ"
 
-fn is_played(plain: Char) -> Bool {
-  (unicode.is_letter(plain) and not lone_accents.chars.has(plain)) or unicode.is_digit(plain)
+fn kind_of(plain: Char) -> Kind {
+  if lone_accents.chars.has(plain) { return :other }
+  if unicode.is_letter(plain) or unicode.is_digit(plain) { return :letter_or_digit }
+  if unicode.category(plain) is :dash_punctuation { :dash } else { :other }
 }
 
 // Returns none for a character that can't be seen, such as a byte-order mark or a control code.
 fn read_mark(glyph: Str) -> Mark? {
   visible = glyph.chars.filter(c => not unicode.is_default_ignorable(c))
   plain = try plain_char(visible)
-  if visible.all(c => c.is_space()) { return Mark { glyph: " ", sign: sign_of(' ', false) } }
+  if visible.all(c => c.is_space()) { return Mark { glyph: " ", sign: sign_of(' ', :other) } }
   if glyph.chars.any(c => c.is_unsafe_to_print()) { return none }
 
-  Mark { glyph, sign: sign_of(plain, is_played(plain)) }
+  Mark { glyph, sign: sign_of(plain, kind_of(plain)) }
 }
 
 pub fn read(sentence: Str) -> List<Mark> {
