@@ -1,7 +1,9 @@
 // These tests run the real main on a simulated machine.
+import tasks
+import unix { SignalKind }
 import server/scenarios {
-  CommandResult, check_concurrent, power_loss, read_file, read_file_bytes, run_command,
-  set_disk_fault, write_file,
+  CommandResult, check_concurrent, main_host, power_loss, read_file, read_file_bytes, run_command,
+  set_disk_fault, start_command, write_file,
 }
 
 fn with_tool(scene: fn()) { scenarios.run(main, autostart: false, scene) }
@@ -114,5 +116,37 @@ test "a full disk is reported, and leaves the old files" with scenarios {
     result = run_command("/e")
     expect result.exit_code == 1 and result.stdout == "" and result.stderr.contains("tune.wav")
     expect saved_from(["old"]) == ["old", "old"]
+  })
+}
+
+fn file_names() -> List<Text> { main_host().edit_disk(disk => disk.files.keys().sorted()) }
+
+test "a run that's stopped at any point leaves a matching pair of files, and nothing else"
+    with scenarios {
+  set_time_limit(120s)
+  signal = each(SignalKind.int, SignalKind.term, SignalKind.hup)
+  with_tool(() => {
+    for command in ["a -o old", "t -o new", "a"] { expect run_command(command).exit_code == 0 }
+    names = file_names()
+
+    // Each run is stopped one step of the disk later, until one gets to its end.
+    var delay = 5ms
+    loop {
+      set_disk_fault(:slow(10ms))
+      process = start_command("t")
+      _ = tasks.sleep(delay)
+      if process.exit_code() is not none { break }
+      process.signal(signal)
+      expect process.wait_for_exit(10s) is not none
+      set_disk_fault(:ok)
+
+      expect file_names() == names
+      saved = saved_from(["old", "new"])
+      expect saved == ["old", "old"] or saved == ["new", "new"]
+      expect run_command("a").exit_code == 0
+      delay += 10ms
+    }
+
+    expect delay > 50ms and saved_from(["old", "new"]) == ["new", "new"]
   })
 }
