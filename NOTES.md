@@ -25,5 +25,7 @@
 - A line break or a tab is a space. White space at the ends and invisible characters are left out.
 - A sentence that's blank, isn't UTF-8 or is too long for a WAV (about 13 hours, or 80,000
   characters) is refused with exit code 2, and nothing is saved. A file error gives exit code 1.
+- Ctrl-C leaves the old pair of files or the new pair, and nothing else. A run that's killed outright
+  can leave a hidden part of a file, which the next save in that folder removes.
 - A run replaces the folder's tune.wav, and then its packet.svg. Each is saved whole or not at all,
   and runs that share a folder take turns. One that fails between the two leaves the old packet.

@@ -1,7 +1,9 @@
 // The command: it reads a sentence, saves its tune and its packet, and prints a receipt.
 import cli
 import io
+import sockets
 import system
+import tasks
 import ./notation
 import ./packet
 import ./receipt
@@ -41,7 +43,10 @@ fn save_tune(path: Path, score: Score, samples: wav.SampleCount) {
 
   io.save_with(path, add => {
     add(wav.header(sound.sample_rate, samples))
-    sound.play(tune.cues(score), tune.total_beats(score), beat => add(wav.encode(beat)))
+    sound.play(tune.cues(score), tune.total_beats(score), beat => {
+      if not tasks.yield_now() { fail io.error(path, :canceled) }
+      add(wav.encode(beat))
+    })
   })
 }
 
@@ -53,7 +58,9 @@ fn save(folder: Path, score: Score) {
   // Runs take turns, so that one's tune doesn't end up beside another's packet.
   _lock = io.lock("{folder}/")
   save_tune("{folder}/tune.wav", score, samples)
-  io.save("{folder}/packet.svg", packet.draw(score))
+
+  // Once the tune is saved, it's too late for Ctrl-C to keep its packet from following.
+  as_cleanup(() => io.save("{folder}/packet.svg", packet.draw(score)))
 }
 
 fn run(options: Options) {
@@ -68,14 +75,24 @@ fn run(options: Options) {
   Console.print("Saved tune.wav and packet.svg in {options.out?.text() else "note"}")
 }
 
-fn main() -> u8 {
-  options = cli.read<Options>("confiscated-note") catch e { return cli.report(e) }
+fn run_and_report(options: Options) -> u8 {
   run(options) catch e {
     return match e {
       Refusal(refusal) => io.report(2, "confiscated-note: {refusal.message}")
+      io.Error { reason: :canceled, .. } => 1
       io.Error(error) => io.report(1, "confiscated-note: {error}")
     }
   }
 
   0
+}
+
+fn main() -> u8 {
+  options = cli.read<Options>("confiscated-note") catch e { return cli.report(e) }
+
+  // A signal cancels the run, so that a tune that's partly written is removed.
+  (exit_code, received) =
+    sockets.until_signal([:int, :term, :hup], 5s, () => run_and_report(options))
+  if received is some(signal) { Signals.exit_with_signal(signal) }
+  exit_code
 }
