@@ -17,3 +17,5 @@ def check_refused(text):
 
 
 check_refused("the bees sleep. " * (SIZE // 16))
+check_refused("a" + " " * SIZE + "b")
+check_refused("\n" * (SIZE // 2) + "z" * (SIZE // 2))

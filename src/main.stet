@@ -32,6 +32,11 @@ claim before io.save_with(_, _, _) { io.lock returned _ }
 claim before io.save(_, _, _) { io.save_with returned _ }
 
 fn read_sentence(words: [Text]) -> List<notation.Mark> {
+  // However long the text is, no more of it is kept than a WAV has time for.
+  claim if succeeds {
+    result.sum(mark => mark.sign.beats()) * sound.beat_samples <= wav.max_samples
+  }
+
   bytes = if words.is_empty() { io.read_stdin() } else { system.raw_name_bytes(words.join(" ")) }
   marks = notation.read(bytes.utf8() else fail Refusal.not_utf8)
   if marks.is_empty() { fail Refusal.blank }

@@ -6,7 +6,7 @@ const bytes_per_sample = 2
 const counted_header_bytes = 36
 
 // The format keeps a file's size in 32 bits.
-const max_samples = (0xffff_ffff - counted_header_bytes) / bytes_per_sample
+pub const max_samples = (0xffff_ffff - counted_header_bytes) / bytes_per_sample
 
 pub type SampleCount = Int where 0 <= it <= max_samples
 
