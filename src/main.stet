@@ -38,7 +38,11 @@ fn read_sentence(words: [Text]) -> List<notation.Mark> {
   }
 
   bytes = if words.is_empty() { io.read_stdin() } else { system.raw_name_bytes(words.join(" ")) }
-  marks = notation.read(bytes.utf8() else fail Refusal.not_utf8)
+  sentence = bytes.utf8() else fail Refusal.not_utf8
+  marks = notation.read(sentence, wav.max_samples / sound.beat_samples) catch _ {
+    fail Refusal.too_long
+  }
+
   if marks.is_empty() { fail Refusal.blank }
   marks
 }

@@ -74,7 +74,7 @@ test "a folder that can't be made is reported, with no receipt" with scenarios {
 
 test "a tune that no WAV can hold is refused" with scenarios {
   with_tool(() => {
-    result = run_command("", input: ".".repeat(30_433))
+    result = run_command("", input: ".".repeat(each(30_433, 100_000)))
     expect result.exit_code == 2 and result.stderr.contains("too long for a WAV file")
     expect read_file_bytes("note/tune.wav") is none
   })

@@ -1,4 +1,5 @@
 // The notation: what each character of a sentence means as music.
+import system
 import unicode
 
 // The E major pentatonic scale, which has no semitones to clash. The home note's octaves are left
@@ -140,21 +141,49 @@ fn kind_of(plain: Char) -> Kind {
   if unicode.category(plain) is :dash_punctuation { :dash } else { :other }
 }
 
+// What any white space is read as.
+const breath = Mark { glyph: " ", sign: sign_of(' ', :other) }
+
 // Returns none for a character that can't be seen, such as a byte-order mark or a control code.
 fn read_mark(glyph: Str) -> Mark? {
   visible = glyph.chars.filter(c => not unicode.is_default_ignorable(c))
   plain = try plain_char(visible)
-  if visible.all(c => c.is_space()) { return Mark { glyph: " ", sign: sign_of(' ', :other) } }
+  if visible.all(c => c.is_space()) { return breath }
   if glyph.chars.any(c => c.is_unsafe_to_print()) { return none }
 
   Mark { glyph, sign: sign_of(plain, kind_of(plain)) }
 }
 
-pub fn read(sentence: Str) -> List<Mark> {
-  marks = unicode.graphemes(sentence).filter_map(glyph => read_mark(glyph))
+pub data TooLong {}
 
-  // The ends are trimmed last, since a space there may be behind a byte-order mark.
-  first = marks.find_where(mark => mark.glyph != " ") else return []
-  last = marks.find_last_where(mark => mark.glyph != " ") else return []
-  copy marks[first..last + 1]
+// Fails as soon as the marks last more than `max_beats`, so that a huge text can't fill memory.
+pub fn read(sentence: Str, max_beats: Size = system.no_limit) -> List<Mark> {
+  claim if succeeds { result.sum(mark => mark.sign.beats()) <= max_beats }
+
+  var marks = List<Mark>(), beats = 0, spaces = 0
+  for glyph in unicode.graphemes(sentence) {
+    invariant marks.sum(kept => kept.sign.beats()) == beats <= max_beats
+    invariant spaces >= 0
+
+    mark = read_mark(glyph) else continue
+
+    // White space is only kept once something follows it, which leaves it out at the ends.
+    if mark.glyph == " " {
+      if not marks.is_empty() { spaces += 1 }
+      continue
+    }
+
+    if beats + spaces + mark.sign.beats() > max_beats { fail TooLong {} }
+    for sown in 0..spaces {
+      invariant marks.sum(kept => kept.sign.beats()) == beats + sown
+
+      marks.push(breath)
+    }
+
+    marks.push(mark)
+    beats += spaces + mark.sign.beats()
+    spaces = 0
+  }
+
+  marks
 }

@@ -167,3 +167,8 @@ test "no invisible character changes white space, wherever it's put" {
     }
   }
 }
+
+test "reading stops past its limit, which white space at the ends doesn't count toward" {
+  expect read("   a  b'   ", max_beats: 5) == read("a  b'")
+  expect read("a  b", max_beats: 4) fails TooLong {}
+}
