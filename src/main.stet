@@ -26,7 +26,8 @@ table Refusal | message: LogLine {
   too_long    | "the tune would be too long for a WAV file, which holds about 13 hours"
 }
 
-// Files are only written whole and under a lock, and the tune goes first.
+// Files are only written whole, after a lock is taken, and the tune goes first. That the lock is
+// still held is only tested.
 claim never uses files except [io.read_stdin, io.make_folders, io.lock, io.save_with, io.save]
 claim before io.save_with(_, _, _) { io.lock returned _ }
 claim before io.save(_, _, _) { io.save_with returned _ }

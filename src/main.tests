@@ -80,6 +80,11 @@ test "a tune that no WAV can hold is refused" with scenarios {
   })
 }
 
+// The claim on `read_sentence` would let it refuse anything.
+test "the longest sentence that fits in a WAV is read in full" {
+  expect read_sentence([".".repeat(30_432)]).size == 30_432
+}
+
 test "two runs at once leave a tune and a packet that belong together" with scenarios {
   with_tool(() => check_concurrent("a", "/e"))
 }

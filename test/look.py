@@ -1,6 +1,7 @@
 #!/usr/bin/env python3
 """Reads the built program's packet as XML, and checks what's drawn on it, and where."""
 import os
+import re
 import subprocess
 import xml.etree.ElementTree as xml
 from itertools import pairwise
@@ -23,8 +24,8 @@ def plants_of(furrow):
     return [part for part in furrow.parts if drawing.tag(part.element) == "g"]
 
 
-def brightness(shape):
-    return sum(bytes.fromhex(shape.element.get("fill").removeprefix("#"))) / (3 * 255)
+def brightness(color):
+    return sum(bytes.fromhex(color.removeprefix("#"))) / (3 * 255)
 
 
 def check_packet(sentence, sown, bells):
@@ -69,7 +70,7 @@ def check_layout(packet):
     assert all(upper.bottom <= lower.top for upper, lower in pairwise(lines))
     for line in lines:
         if any(line.element.itertext()):
-            assert brightness(card) - brightness(line) > 0.4, "the ink is too pale"
+            assert brightness(card.element.get("fill")) - brightness(line.element.get("fill")) > 0.4, "the ink is too pale"
     for furrow in furrows:
         check_furrow(furrow)
 
@@ -111,6 +112,14 @@ def check_sprouts():
     assert all(0 < lower < higher for lower, higher in pairwise(heights)), heights
 
 
+def check_seeds_show():
+    """The letters, whose colors are in the style sheet, stand out from the soil."""
+    packet = draw("be")
+    (soil,) = packet.findall(f".//*[@id='soil']/{SVG}path[@fill]")
+    inks = re.findall(r"\.seed[^}]*fill: (#\w+)", packet.find(SVG + "style").text)
+    assert len(inks) == 2 and all(brightness(ink) - brightness(soil.get("fill")) > 0.3 for ink in inks), inks
+
+
 def check_sown_in_order(sentence, expected):
     """Reads the furrows back, with a _ for each hole. Nothing is drawn for a space."""
     def read(plant):
@@ -123,6 +132,7 @@ def check_sown_in_order(sentence, expected):
 
 
 check_sprouts()
+check_seeds_show()
 check_sown_in_order("We were here / we were free, / Éa!", ["Wewerehere/", "w_w_r_fr__,/", "_a!"])
 check_packet("we were here / we were free", "wewereherewwrfr", 5)
 check_packet("<a href='x'>&amp;\x01]]>", "<ahref='x'>&amp;]]>", 0)
