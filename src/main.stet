@@ -89,7 +89,7 @@ fn run_and_report(options: Options) -> u8 {
   run(options) catch e {
     return match e {
       Refusal(refusal) => io.report(2, "confiscated-note: {refusal.message}")
-      io.Error { reason: :canceled, .. } => 1
+      io.Error { reason: :canceled, .. } => 1  // Only a signal cancels, and main then ends by it.
       io.Error(error) => io.report(1, "confiscated-note: {error}")
     }
   }

@@ -156,7 +156,7 @@ fn read_mark(glyph: Str) -> Mark? {
 
 pub data TooLong {}
 
-// Fails as soon as the marks last more than `max_beats`, so that a huge text can't fill memory.
+// Fails as soon as the marks last more than `max_beats`, so a huge text is cheap to refuse.
 pub fn read(sentence: Str, max_beats: Size = system.no_limit) -> List<Mark> {
   claim if succeeds { result.sum(mark => mark.sign.beats()) <= max_beats }
 
