@@ -1,41 +1,56 @@
 # Notes
 
 ## Open questions
-- **Who earns the stamp?** "A sentence without any" is read as one with no E on either side of the
-  border. A sentence whose Es all stay at home loses nothing, but gets no stamp.
-- **Does a second slash lead home again?** Here it doesn't. It's one more post, and the guards take
-  every E after the first slash.
-- **What if there's no slash?** Then there's no border, and nothing is taken.
-- **Is there an E in œ or æ?** Here there isn't, so "/ cœur" loses nothing and earns the stamp,
-  while "/ coeur" rings a bell. They could be read as two letters each.
-- **Should the two files be replaced together?** A full disk, a kill or a power cut between the saves
-  leaves the new tune beside the old packet, whose count may not match its bells. The run gives no
-  receipt. Changing both at once would need a journal in the user's folder.
-- **Should marks that take no time have a limit?** They have none, so a million asterisks make a
-  packet of 55,000 furrows. Only the tune's length is limited.
+None.
 
 ## Rules that must always hold
 1. Only E plays the home note. No other letter does, in any octave.
-2. The guards take every E past the border, and nothing else.
+2. Every verse begins at home, and its first slash is its border until it ends. The guards take
+   every E past the border, and nothing else.
 3. A taken E leaves a silence of its own length, and no other note shifts.
 4. The second time round, each taken E comes up as one bell in its old place. No other bell rings.
-5. The packet has one hole and one flower for each bell, and prints that count as its contents.
-6. A sentence with no E passes untouched and earns the stamp.
-7. The tune stays peaceful: no sentence makes it clip or click.
+5. In each verse and in the whole poem, the taken Es, bells, holes, flowers and printed counts agree.
+6. A verse with no E, on either side of its border, passes untouched and earns a stamp. The big
+   stamp is only for a text with no E at all.
+7. The tune stays peaceful: no text makes it clip or click.
+8. A poem's sound is its verses' own sounds end to end, sample for sample.
+9. Every printed time is when its verse begins in the sound.
+10. Every line is sown once and in order, on the paper, and no furrow holds parts of two lines.
 
 ## Other rules
+- A verse whose Es all stay at home loses nothing, but gets no stamp.
+- A second slash is one more post, and doesn't lead home. A verse with no slash has no border.
 - Strings ring for up to six beats, but are stilled for every E, taken or not. Bells ring for 15.
-- Six beats of rest come between the rounds. The second round is the first again, plus the bells.
+- A line break inside a verse is a rest of three beats, on top of any punctuation.
+- A verse is its first round, six beats of rest, its second round, and 15 beats for the bells to
+  fade. The second round is the first again, plus the bells.
 - Any Latin E counts, even a full-width, a mathematical or a barred one. Æ, œ, ə, ɛ and the letters
-  of other alphabets, even those that look like E, are short notes that never play at home.
+  of other alphabets, even those that look like E, are short notes that never play at home. So
+  "/ cœur" earns the stamp, while "/ coeur" rings a bell.
 - A stroke or a hook counts as an accent, so ł is l and ø is o. An accent by itself takes no time.
   ß is one short note of its own, and isn't read as ss.
 - 、 is a comma, and 。 is a full stop.
 - A character that stands for several, such as ﬁ, ™ or …, is read as the first of them.
-- A line break or a tab is a space. White space at the ends and invisible characters are left out.
-- A sentence that's blank, isn't UTF-8 or is too long for a WAV (about 13 hours, or 80,000
-  characters) is refused with exit code 2, and nothing is saved. A file error gives exit code 1.
+- A line ends at LF, CR LF or CR, in standard input or in an argument. Other white space is a space.
+  White space at a line's ends and invisible characters are left out.
+- One or more blank lines end a verse, and those at the start or end are left out. A line of marks
+  that take no time, such as `***`, isn't blank.
+- The receipt gives each verse as it would be alone, with its later lines indented by 14 spaces.
+  With several verses, each is headed by its number and time, and a total follows. Minutes go on
+  past 59. Counts have commas, as in "1,000 verses", but a verse's number has none.
+- A text of one line is centered on the packet, in furrows of 18 places. With more lines, each has
+  its own furrow and all begin at one left edge, and the packet widens from 18 places to 72 to suit
+  the longest. A longer line goes on in furrows that are indented by four places.
+- A furrow ends after a word where it can, and prefers a border post that's past its middle.
+- The packet is 780 to 1,280 pixels wide. Past that the furrows are scaled down, while the heading,
+  the label and the beds' headings keep their size. Its title in a browser is the first line.
+- With several verses, each is a bed, headed by its number, its time, its bells and any small stamp.
+  The label and the big stamp speak for the whole poem.
+- A text that's blank, isn't UTF-8 or is too long for a WAV (about 13 hours for the whole poem, or
+  80,000 characters) is refused with exit code 2, and nothing is saved. A file error gives exit
+  code 1. Marks that take no time have no limit.
 - Ctrl-C leaves the old pair of files or the new pair, and nothing else. A run that's killed outright
   can leave a hidden part of a file, which the next save in that folder removes.
 - A run replaces the folder's tune.wav, and then its packet.svg. Each is saved whole or not at all,
-  and runs that share a folder take turns. One that fails between the two leaves the old packet.
+  and runs that share a folder take turns. One that fails between the two leaves the new tune
+  beside the old packet, and gives no receipt.
