@@ -144,6 +144,9 @@ fn kind_of(plain: Char) -> Kind {
 // What any white space is read as.
 const breath = Mark { glyph: " ", sign: sign_of(' ', :other) }
 
+// What comes between two lines of a verse.
+pub const line_break = Mark { glyph: "\n", sign: :rest(3) }
+
 // Returns none for a character that can't be seen, such as a byte-order mark or a control code.
 fn read_mark(glyph: Str) -> Mark? {
   visible = glyph.chars.filter(c => not unicode.is_default_ignorable(c))
@@ -156,12 +159,13 @@ fn read_mark(glyph: Str) -> Mark? {
 
 pub data TooLong {}
 
-// Fails as soon as the marks last more than `max_beats`, so a huge text is cheap to refuse.
-pub fn read(sentence: Str, max_beats: Size = system.no_limit) -> List<Mark> {
+// Reads one line. Fails as soon as the marks last more than `max_beats`, so a huge line is cheap to
+// refuse.
+pub fn read(line: Str, max_beats: Size = system.no_limit) -> List<Mark> {
   claim if succeeds { result.sum(mark => mark.sign.beats()) <= max_beats }
 
   var marks = List<Mark>(), beats = 0, spaces = 0
-  for glyph in unicode.graphemes(sentence) {
+  for glyph in unicode.graphemes(line) {
     invariant marks.sum(kept => kept.sign.beats()) == beats <= max_beats
     invariant spaces >= 0
 

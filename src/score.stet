@@ -1,4 +1,4 @@
-// The score: a sentence laid out in time, after it has been through the border. The sound and the
+// The score: a verse laid out in time, after it has been through the border. The sound and the
 // picture are both made from it.
 import ./notation { Mark, Sign }
 
@@ -43,6 +43,11 @@ pub fn Score.of(marks: [Mark]) -> Score {
   }
 
   Score { places, beats }
+}
+
+// The places of each line, without the breaks between them.
+pub fn Score.lines(self) -> List<[Place]> {
+  @places.split_where(place => place.glyph == notation.line_break.glyph)
 }
 
 pub fn Score.taken_count(self) -> Int { @places.count(place => place.is_taken) }

@@ -16,7 +16,9 @@ const interval_beats = string_beats
 pub fn second_round_start(score: Score) -> Int { score.beats + interval_beats }
 
 // The length of both rounds, with time for a last bell to die away.
-pub fn total_beats(score: Score) -> Int { second_round_start(score) + score.beats + bell_beats }
+pub fn beats_to_play(round_beats: Int) -> Int { 2 * round_beats + interval_beats + bell_beats }
+
+pub fn total_beats(score: Score) -> Int { beats_to_play(score.beats) }
 
 fn voice_of(sign: Sign) -> Voice {
   claim every pitch: Pitch { (result == :pluck(pitch)) == (sign.pitch() == some(pitch)) }

@@ -1,0 +1,52 @@
+// The poem: its verses, one after another. Each has a score of its own, so it begins at home and
+// sounds the same wherever it stands. A sentence is a poem of one line.
+import system
+import ./notation { Mark, TooLong }
+import ./score { Score }
+import ./tune
+
+// `start` is the beat of the whole sound at which the verse begins.
+pub data Verse { score: Score, start: Int }
+
+pub type Poem { pub readonly verses: List<Verse> = [], pub readonly beats: Int = 0 }
+  // Each verse begins when those before it have had two rounds, six beats between those and 15
+  // after them.
+  claim every at, verse in @verses {
+    verse.start == @verses[..at].sum(earlier => 2 * earlier.score.beats + 6 + 15)
+  }
+  claim @beats == @verses.sum(verse => 2 * verse.score.beats + 6 + 15)
+
+// Does nothing if there are no marks, so that a run of blank lines ends just one verse.
+fn Poem.add_verse(edit self, marks: [Mark]) {
+  if marks.is_empty() { return }
+  score = Score.of(marks)
+  @verses.push(Verse { score, start: @beats })
+  @beats += tune.total_beats(score)
+}
+
+// Fails at the first line that takes the whole sound past `max_beats`, so a huge text is cheap to
+// refuse. That's also why the lines aren't listed first.
+pub fn Poem.read(text: Str, max_beats: Size = system.no_limit) -> Poem {
+  claim if succeeds { result.beats <= max_beats }
+
+  var poem = Poem {}, verse = List<Mark>(), verse_beats = 0
+  for up_to_lf in text.split('\n') {
+    for line in up_to_lf.trim_suffix("\r").split('\r') {
+      marks = notation.read(line, max_beats)
+      if marks.is_empty() {
+        poem.add_verse(verse)
+        verse.clear()
+        verse_beats = 0
+        continue
+      }
+
+      added = if verse.is_empty() { marks } else { [notation.line_break] + marks }
+      verse_beats += added.sum(mark => mark.sign.beats())
+      if poem.beats + tune.beats_to_play(verse_beats) > max_beats { fail TooLong {} }
+      verse.append(added)
+    }
+  }
+
+  poem.add_verse(verse)
+  poem
+}

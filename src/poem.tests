@@ -1,0 +1,91 @@
+// The lines of each verse, with a _ for each E that was taken.
+fn what_is_left(text: Str) -> List<List<Text>> {
+  Poem.read(text).verses.map(verse => verse.score.lines().map(line => {
+    line.map(place => if place.is_taken { "_" } else { place.glyph }).join("")
+  }))
+}
+
+test "a line ends at LF, CR LF or CR" {
+  end = each("\n", "\r\n", "\r")
+  expect what_is_left("a{end}b{end}{end}c{end}") == [["a", "b"], ["c"]]
+}
+
+test "only a CR and then an LF make one line ending" {
+  expect what_is_left(each("a\n\rb", "a\r\r\nb", "a\r\n\nb", "a\r \nb")) == [["a"], ["b"]]
+}
+
+test "any other white space is a space" {
+  space = each("\t", "\u{b}", "\u{c}", "\u{85}", "\u{a0}", "\u{2028}", "\u{2029}")
+  expect what_is_left("a{space}b{space}{space}c") == [["a b  c"]]
+}
+
+test "each line is trimmed, and blank lines at the ends are left out" {
+  expect what_is_left("\u{feff}\n \n\u{200b} a b\t\n  c \u{200d}\n\n \n") == [["a b", "c"]]
+  expect what_is_left("\n \r\n\u{200b}").is_empty()
+}
+
+test "a line of marks that take no time isn't blank" {
+  expect what_is_left("a\n***\nb\n\n*") == [["a", "***", "b"], ["*"]]
+}
+
+test "a border holds over line breaks, and the next verse begins at home" {
+  expect what_is_left("me\nme/me\nme/me\n\nme/me") == [["me", "me/m_", "m_/m_"], ["me/m_"]]
+}
+
+test "a line break is a rest of three beats, on top of any punctuation" {
+  expect Poem.read("t.\nt").verses[0].score.places.map(place => place.start) == [0, 1, 5, 8]
+}
+
+test "strings ring over a line break as they do over a comma" {
+  expect tune.cues(Poem.read("at\ne/t\ne").verses[0].score)
+    == tune.cues(Poem.read("at,e/t,e").verses[0].score)
+}
+
+// Few pieces, so that line endings often meet.
+table Piece | text: Str {
+  e         | "e"
+  post      | "/"
+  note      | "t"
+  star      | "*"
+  space     | "\t"
+  unseen    | "\u{200b}"
+  lf        | "\n"
+  cr        | "\r"
+}
+
+// A plain reader, which gives the lines of each verse.
+fn plain_verses(text: Str) -> List<List<Text>> {
+  var verses: List<List<Text>> = [[]]
+  for line in text.replace("\r\n", "\n").replace("\r", "\n").split('\n') {
+    seen = line.replace("\u{200b}", "").replace("\t", " ")
+    if seen.is_blank() { verses.push([]) } else { verses[verses.size - 1].push(seen.trim()) }
+  }
+
+  verses.filter(verse => not verse.is_empty())
+}
+
+fn plain_beats(lines: [Text]) -> Int {
+  all = lines.join("")
+  round = 2 * all.count("e") + 3 * all.count("/") + all.count("t") + all.count(" ")
+  2 * (round + 3 * (lines.size - 1)) + 21
+}
+
+test "a poem is read as a plain reader has it, and refused just when it's too long" (
+  pieces: List<Piece>,
+) {
+  text = pieces.map(piece => piece.text).join("")
+  expected = plain_verses(text)
+  beats = expected.sum(lines => plain_beats(lines))
+
+  poem = Poem.read(text, max_beats: beats)
+  expect poem.beats == beats and poem.verses.size == expected.size
+  for at, verse in poem.verses {
+    expect verse.score.lines().map(line => line.map(place => place.glyph).join("")) == expected[at]
+    expect verse.start == expected[..at].sum(lines => plain_beats(lines))
+    expect verse.score == Poem.read(expected[at].join("\n")).verses[0].score
+  }
+
+  if beats > 0 {
+    expect Poem.read(text, max_beats: beats - 1) fails TooLong {}
+  }
+}
