@@ -1,15 +1,13 @@
-// The command: it reads a sentence, saves its tune and its packet, and prints a receipt.
+// The command: it reads a sentence or a poem, saves its tune and its packet, and prints a receipt.
 import cli
 import io
 import sockets
 import system
 import tasks
-import ./notation
 import ./packet
+import ./poem { Poem }
 import ./receipt
-import ./score { Score }
 import ./sound
-import ./tune
 import ./wav
 
 // Turns a sentence into a tune. A slash is a border post, and past it the guards take every E.
@@ -32,56 +30,52 @@ claim never uses files except [io.read_stdin, io.make_folders, io.lock, io.save_
 claim before io.save_with(_, _, _) { io.lock returned _ }
 claim before io.save(_, _, _) { io.save_with returned _ }
 
-fn read_sentence(words: [Text]) -> List<notation.Mark> {
+fn read_poem(words: [Text]) -> Poem {
   // However long the text is, no more of it is kept than a WAV has time for.
-  claim if succeeds {
-    result.sum(mark => mark.sign.beats()) * sound.beat_samples <= wav.max_samples
-  }
+  claim if succeeds { result.beats * sound.beat_samples <= wav.max_samples }
 
   bytes = if words.is_empty() { io.read_stdin() } else { system.raw_name_bytes(words.join(" ")) }
-  sentence = bytes.utf8() else fail Refusal.not_utf8
-  marks = notation.read(sentence, wav.max_samples / sound.beat_samples) catch _ {
-    fail Refusal.too_long
-  }
+  text = bytes.utf8() else fail Refusal.not_utf8
+  poem = Poem.read(text, wav.max_samples / sound.beat_samples) catch _ { fail Refusal.too_long }
 
-  if marks.is_empty() { fail Refusal.blank }
-  marks
+  if poem.verses.is_empty() { fail Refusal.blank }
+  poem
 }
 
-fn save_tune(path: Path, score: Score, samples: wav.SampleCount) {
-  proved require samples == tune.total_beats(score) * sound.beat_samples
+fn save_tune(path: Path, poem: Poem, samples: wav.SampleCount) {
+  proved require samples == poem.beats * sound.beat_samples
 
   io.save_with(path, add => {
     add(wav.header(sound.sample_rate, samples))
-    sound.play(tune.cues(score), tune.total_beats(score), beat => {
+    sound.play(poem, beat => {
       if not tasks.yield_now() { fail io.error(path, :canceled) }
       add(wav.encode(beat))
     })
   })
 }
 
-fn save(folder: Path, score: Score) {
-  samples =
-    wav.SampleCount.of(tune.total_beats(score) * sound.beat_samples) else fail Refusal.too_long
+fn save(folder: Path, poem: Poem) {
+  proved require poem.beats * sound.beat_samples <= wav.max_samples
+
   io.make_folders(folder)
 
   // Runs take turns, so that one's tune doesn't end up beside another's packet.
   _lock = io.lock("{folder}/")
-  save_tune("{folder}/tune.wav", score, samples)
+  save_tune("{folder}/tune.wav", poem, poem.beats * sound.beat_samples)
 
   // Once the tune is saved, it's too late for Ctrl-C to keep its packet from following.
-  as_cleanup(() => io.save("{folder}/packet.svg", packet.draw(score)))
+  as_cleanup(() => io.save("{folder}/packet.svg", packet.draw(poem)))
 }
 
 fn run(options: Options) {
-  // A sentence that's refused leaves nothing behind, and no receipt is given for unsaved files.
+  // A text that's refused leaves nothing behind, and no receipt is given for unsaved files.
   claim if fails Refusal(_) { io.make_folders never called and io.save_with never called }
   claim before Console.print(_) { io.save returned _ }
 
-  score = Score.of(read_sentence(options.words))
+  poem = read_poem(options.words)
   folder: Path = if options.out is some(out) { out.path() } else { "note" }
-  save(folder, score)
-  Console.print(receipt.text(score))
+  save(folder, poem)
+  Console.print(receipt.text(poem))
   Console.print("Saved tune.wav and packet.svg in {options.out?.text() else "note"}")
 }
 

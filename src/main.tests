@@ -39,6 +39,53 @@ test "with no words, the sentence comes from standard input" with scenarios {
   })
 }
 
+test "a verse's later lines are indented, and its border holds over them" with scenarios {
+  with_tool(() => {
+    expect run_command("", input: "we were / here,\nwe were free\n") == CommandResult {
+      stdout: """
+        First round:  we were / h_r_,
+                      w_ w_r_ fr__
+        Second round: we were / h❀r❀,
+                      w❀ w❀r❀ fr❀❀
+        Contents: 7 bells. Lifted at the border. They come up as bells the second time round.
+        Saved tune.wav and packet.svg in note
+
+        """,
+    }
+  })
+}
+
+test "an argument can hold verses" with scenarios {
+  with_tool(() => {
+    expect run_command("-o song café / 'olé\n\nété' / à / Sète") == CommandResult {
+      stdout: """
+        Verse 1, at 0:00.0
+        First round:  café / ol_
+        Second round: café / ol❀
+        Contents: 1 bell. Lifted at the border. They come up as bells the second time round.
+
+        Verse 2, at 0:10.6
+        First round:  été / à / S_t_
+        Second round: été / à / S❀t❀
+        Contents: 2 bells. Lifted at the border. They come up as bells the second time round.
+
+        In all: 2 verses, 3 bells.
+        Saved tune.wav and packet.svg in song
+
+        """,
+    }
+  })
+}
+
+test "blank lines around a sentence change nothing" with scenarios {
+  with_tool(() => {
+    expect run_command("/ me -o alone").exit_code == 0
+    expect run_command("", input: "\r\n \n/ me\n\u{200b}\n\n") == run_command("/ me")
+    expect run_command("", input: "\r\n \n/ me\n\u{200b}\n\n").exit_code == 0
+    expect saved_from(["alone"]) == ["alone", "alone"]
+  })
+}
+
 test "a sentence that's blank or isn't text is refused" with scenarios {
   with_tool(() => {
     expect run_command("' '") == CommandResult {
@@ -80,9 +127,18 @@ test "a tune that no WAV can hold is refused" with scenarios {
   })
 }
 
-// The claim on `read_sentence` would let it refuse anything.
+// The claim on `read_poem` would let it refuse anything.
 test "the longest sentence that fits in a WAV is read in full" {
-  expect read_sentence([".".repeat(30_432)]).size == 30_432
+  expect read_poem([".".repeat(30_432)]).verses[0].score.places.size == 30_432
+}
+
+test "the limit is for the whole poem" with scenarios {
+  expect read_poem(["a\n\n".repeat(9739)]).verses.size == 9739
+  with_tool(() => {
+    result = run_command("", input: "a\n\n".repeat(9740))
+    expect result.exit_code == 2 and result.stdout == "" and result.stderr.contains("too long")
+    expect read_file_bytes("note/tune.wav") is none
+  })
 }
 
 test "two runs at once leave a tune and a packet that belong together" with scenarios {

@@ -1,8 +1,8 @@
 // The seed packet: the score, as an SVG picture. Its middle is at x = 0.
 import markup
 import ./furrows
+import ./poem { Poem }
 import ./receipt
-import ./score { Score }
 
 const width = 780
 const margin = 20
@@ -21,11 +21,11 @@ fn paper(height: Int) -> Html {
     """
 }
 
-fn label(score: Score) -> Html {
+fn label(poem: Poem) -> Html {
   """
     <rect x="-334" y="18" width="668" height="148" rx="10" fill="#fffaf0" stroke="#35573f" stroke-width="2"/>
-    <text y="64" font-size="32" fill="#35573f">{receipt.contents(score)}</text>
-    <text y="94" font-size="15" font-style="italic" fill="#8a6a45">{receipt.remark(score)}</text>
+    <text y="64" font-size="32" fill="#35573f">{receipt.contents(poem.taken_count())}</text>
+    <text y="94" font-size="15" font-style="italic" fill="#8a6a45">{receipt.poem_remark(poem)}</text>
     <path d="M-300 111H300" stroke="#dccca6"/>
     <g font-size="13" fill="#6a4830">
     <text y="132">Sow from left to right, and play twice. A taller sprout is a higher note.</text>
@@ -46,23 +46,25 @@ fn stamp() -> Html {
     """
 }
 
-pub fn draw(score: Score) -> Text {
+pub fn draw(poem: Poem) -> Text {
+  lines = poem.lines()
   var garden = List<Html>(), top = heading_height
-  for furrow in furrows.split(score.places) {
+  for furrow in lines.flat_map(line => furrows.split(line)) {
     garden.push(furrows.draw(furrow, top))
     top += furrows.height
   }
 
   height = top + label_height
-  earned_stamp: Html = if score.earns_stamp() { stamp() } else { "" }
+  title = receipt.spelled(lines.first() else [], "_")
+  earned_stamp: Html = if poem.earns_stamp() { stamp() } else { "" }
   picture: Html = """
     <svg xmlns="http://www.w3.org/2000/svg" width="{width}" height="{height}" viewBox="{-width / 2} 0 {width} {height}" font-family="Georgia, 'DejaVu Serif', serif" text-anchor="middle">
-    <title>The Confiscated Note: {receipt.sentence(score, "_")}</title>
+    <title>The Confiscated Note: {title}</title>
     {furrows.shapes}
     {paper(height)}
     {heading}
     {garden}
-    <g transform="translate(0 {top})">{label(score)}</g>
+    <g transform="translate(0 {top})">{label(poem)}</g>
     {earned_stamp}
     </svg>
 

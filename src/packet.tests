@@ -1,7 +1,4 @@
 import ./tune
-import ./notation
-
-fn score_of(sentence: Str) -> Score { Score.of(notation.read(sentence)) }
 
 // Few pieces, so that Es and posts often meet.
 table Piece | text: Str | has_e: Bool {
@@ -18,27 +15,39 @@ test "holes, flowers, bells and contents all match the Es past the border" (piec
   border = pieces.find(:post) else pieces.size
   taken = pieces[border..].count(piece => piece.has_e)
 
-  score = score_of(pieces.map(piece => piece.text).join(""))
-  svg = draw(score)
+  poem = Poem.read(pieces.map(piece => piece.text).join(""))
+  svg = draw(poem)
   expect svg.count("href=\"#hole\"") == taken
   expect svg.count("href=\"#flower\"") == taken
   expect svg.contains(">Contents: {taken} bell")
-  expect tune.cues(score).count(cue => cue.voice is :bell) == taken
+  expect poem.verses.flat_map(verse => tune.cues(verse.score)).count(cue => cue.voice is :bell)
+    == taken
 }
 
 test "a taken letter is lifted from the picture, and one at home stays" {
-  expect not draw(score_of("/é")).contains("é")
-  expect draw(score_of("é/")).contains(">é</text>")
+  expect not draw(Poem.read("/é")).contains("é")
+  expect draw(Poem.read("é/")).contains(">é</text>")
 }
 
 test "the packet is stamped if the sentence has no E" (pieces: List<Piece>) {
-  svg = draw(score_of(pieces.map(piece => piece.text).join("")))
+  svg = draw(Poem.read(pieces.map(piece => piece.text).join("")))
   expect svg.contains("id=\"stamp\"") == not pieces.any(piece => piece.has_e)
 }
 
 test "the packet says what the receipt does" {
-  score = score_of(each("a / b", "me", "me /", "/ me"))
-  svg = draw(score)
-  expect svg.contains(">{receipt.remark(score)}</text>")
-  expect svg.contains(">Nothing to declare</text>") == score.earns_stamp()
+  poem = Poem.read(each("a / b", "me", "me /", "/ me"))
+  svg = draw(poem)
+  expect svg.contains(">{receipt.verse_remark(poem.verses[0].score)}</text>")
+  expect svg.contains(">Nothing to declare</text>") == poem.earns_stamp()
+}
+
+test "the label's remark is true of the whole poem" {
+  (text, remark) = each(
+    ("a\n\nb / c", "Not one E."),
+    ("a\n\nme", "This poem never left home."),
+    ("me\nme", "This poem never left home."),
+    ("a /\n\nme", "Every E stayed at home"),
+    ("a\n\n/ me\n\nme", "Lifted at the border."),
+  )
+  expect draw(Poem.read(text)).contains(">{remark}")
 }

@@ -2,7 +2,7 @@
 // sounds the same wherever it stands. A sentence is a poem of one line.
 import system
 import ./notation { Mark, TooLong }
-import ./score { Score }
+import ./score { Place, Score }
 import ./tune
 
 // `start` is the beat of the whole sound at which the verse begins.
@@ -50,3 +50,20 @@ pub fn Poem.read(text: Str, max_beats: Size = system.no_limit) -> Poem {
   poem.add_verse(verse)
   poem
 }
+
+pub fn Poem.taken_count(self) -> Int { @verses.sum(verse => verse.score.taken_count()) }
+
+pub fn Poem.has_border(self) -> Bool { @verses.any(verse => verse.score.has_border()) }
+
+pub fn Poem.earns_stamp(self) -> Bool {
+  claim result == every verse in @verses {
+    every place in verse.score.places { place.sign is not :e }
+  }
+
+  // A stamp is never given to a poem that the guards have touched.
+  claim if result { @taken_count() == 0 }
+
+  @verses.all(verse => verse.score.earns_stamp())
+}
+
+pub fn Poem.lines(self) -> List<[Place]> { @verses.flat_map(verse => verse.score.lines()) }

@@ -1,6 +1,7 @@
 // The instruments, and the mixer that plays a tune's cues on them.
 import math { pi, tau }
 import ./notation { Pitch }
+import ./poem { Poem }
 import ./tune { Cue, Voice }
 
 pub const sample_rate = 44_100
@@ -95,15 +96,17 @@ fn to_sample(level: F64) -> i16 {
   i16((level * 32_767.0).round().to_int(-32_767, 32_767) else panic("the instruments are too loud"))
 }
 
-// Passes `emit` the samples of each beat in turn, so that a long tune takes little memory.
-pub fn play<E>(cues: [Cue], beats: Int, emit: fn([i16]) fails E) {
+// It keeps each voice's recording, since making one takes longer than mixing a short verse.
+type Mixer { recordings: Map<Voice, List<F64>> = Map() }
+
+fn Mixer.play<E>(edit self, cues: [Cue], beats: Int, emit: fn([i16]) fails E) {
   // No sound starts late, or is cut off by the end of the tune.
   proved require every at in 1..cues.size { cues[at - 1].start <= cues[at].start }
   proved require every cue in cues { 0 <= cue.start and cue.end <= beats }
 
   proved require tune.has_headroom(cues)
 
-  var recordings = Map<Voice, List<F64>>(), ringing = List<Cue>(), next = 0
+  var ringing = List<Cue>(), next = 0
   for beat in 0..beats {
     while cues.get(next) is some(cue) and cue.start <= beat {
       if cue.voice is not :silence { ringing.push(cue) }
@@ -113,9 +116,18 @@ pub fn play<E>(cues: [Cue], beats: Int, emit: fn([i16]) fails E) {
     ringing.retain(cue => cue.end > beat)
     var mix = List.filled(beat_samples, 0.0)
     for cue in ringing {
-      mix_in(edit mix, cue, recordings.get_or_insert_by(cue.voice, () => record(cue.voice)), beat)
+      mix_in(edit mix, cue, @recordings.get_or_insert_by(cue.voice, () => record(cue.voice)), beat)
     }
 
     emit(mix.map(level => to_sample(level)))
+  }
+}
+
+// Plays the verses end to end. It passes `emit` the samples of each beat in turn, so that a long
+// tune takes little memory.
+pub fn play<E>(poem: Poem, emit: fn([i16]) fails E) {
+  var mixer = Mixer {}
+  for verse in poem.verses {
+    mixer.play(tune.cues(verse.score), tune.total_beats(verse.score), emit)
   }
 }

@@ -1,9 +1,14 @@
 import ./score { Score }
 
-fn samples_of(sentence: Str) -> List<i16> {
-  score = Score.of(notation.read(sentence))
+fn samples_of(text: Str) -> List<i16> {
   var samples = List<i16>()
-  play(tune.cues(score), tune.total_beats(score), beat => samples.extend(beat))
+  play(Poem.read(text), beat => samples.extend(beat))
+  samples
+}
+
+fn samples_of_cues(cues: [Cue], beats: Int) -> List<i16> {
+  var mixer = Mixer {}, samples = List<i16>()
+  mixer.play(cues, beats, beat => samples.extend(beat))
   samples
 }
 
@@ -32,6 +37,15 @@ test "the notes around an E sound the same whether or not it's taken" {
   for at in 9 * beat_samples..13 * beat_samples {
     expect (Int(kept[at]) - taken[at] - lone_e[at]).abs() <= 1  // Each was rounded by itself.
   }
+}
+
+test "a poem's sound is its verses' own sounds end to end" {
+  set_time_limit(120s)
+  verses = ["z/e", "e\nu/\nee", "*"]
+  first = each(verses)
+  second = each(verses)
+  expect samples_of("{first}\n\n{second}\n\n{first}")
+    == samples_of(first) + samples_of(second) + samples_of(first)
 }
 
 // The highest and lowest strings, and marks of every length.
@@ -64,7 +78,9 @@ fn plain_level(cues: [Cue], at: Int) -> F64 {
 // The test for clipping relies on this, and it carries the claims on `cues` over to the samples.
 test "the mixer plays every cue from its start to its end, and nothing else" (pieces: Pieces) {
   set_time_limit(120s)
-  sentence = pieces.map(piece => piece.text).join("")
+
+  // The star takes no time, and keeps the sentence from being blank.
+  sentence = "*" + pieces.map(piece => piece.text).join("")
   score = Score.of(notation.read(sentence))
   cues = tune.cues(score)
   samples = samples_of(sentence)
@@ -106,8 +122,7 @@ test "no sentence can clip" {
 
 test "every sound starts and ends without a click" {
   voice = each(Voice.pluck(:b3), Voice.pluck(:g_sharp5), Voice.knock, Voice.bell)
-  var samples = List<i16>()
-  play([Cue { voice, start: 0, end: 1 }], 1, beat => samples.extend(beat))
+  samples = samples_of_cues([Cue { voice, start: 0, end: 1 }], 1)
   expect not is_silent(samples)
   expect samples.first_items(4).all(sample => Int(sample).abs() < 10)
   expect samples.last_items(4).all(sample => Int(sample).abs() < 10)
@@ -132,8 +147,6 @@ test "no sound clicks anywhere, however long it rings" {
   set_time_limit(120s)
   voice = each(Pitch.all.map(pitch => Voice.pluck(pitch)) + [Voice.knock, Voice.bell])
   for beats in 1..=if voice is :bell { tune.bell_beats } else { tune.string_beats } {
-    var samples = List<i16>()
-    play([Cue { voice, start: 0, end: beats }], beats, beat => samples.extend(beat))
-    expect not has_click(samples)
+    expect not has_click(samples_of_cues([Cue { voice, start: 0, end: beats }], beats))
   }
 }
