@@ -4,6 +4,7 @@ import array
 import cmath
 import math
 import os
+import re
 import string
 import subprocess
 import wave
@@ -12,7 +13,7 @@ RATE = 44100
 BEAT = RATE // 5
 HOME = 329.63
 BELL = HOME / 2
-PAUSES = {" ": 1, "-": 1, ",": 3, ";": 3, ":": 3, "–": 3, "—": 3, "/": 3, ".": 4, "!": 4, "?": 4, "'": 0}
+PAUSES = {" ": 1, "-": 1, ",": 3, ";": 3, ":": 3, "–": 3, "—": 3, "/": 3, ".": 4, "!": 4, "?": 4, "'": 0, "\n": 3}
 
 # The notes' frequencies at concert pitch, as any table of them has it.
 HERTZ = {
@@ -21,8 +22,12 @@ HERTZ = {
 }
 
 
-def play(sentence):
-    subprocess.run([os.environ["PROGRAM"], sentence], check=True, stdout=subprocess.DEVNULL)
+def run(text):
+    return subprocess.run([os.environ["PROGRAM"], text], check=True, capture_output=True).stdout.decode()
+
+
+def play(text):
+    run(text)
     with wave.open("note/tune.wav") as file:
         assert (file.getnchannels(), file.getsampwidth(), file.getframerate()) == (1, 2, RATE)
         assert os.path.getsize("note/tune.wav") == 44 + 2 * file.getnframes()
@@ -65,8 +70,24 @@ def check_bells(sentence):
     low = [strength(samples, beat, BELL) for beat in range(len(samples) // BEAT)]
     bells = [beat for beat in range(1, len(low)) if low[beat] > low[beat - 1] + 0.03]
     assert bells == [beats + 6 + hole for hole in holes], (sentence, bells, holes)
+    return len(bells)
 
 
+def check_poem(verses):
+    """Each verse's own sound begins at its printed time, and has as many bells as it's said to."""
+    poem = "\n\n".join(verses)
+    receipt, whole = run(poem), play(poem)
+    times = re.findall(r"^Verse \d+, at (\d+):([0-5]\d)\.(\d)$", receipt, re.MULTILINE)
+    starts = [(600 * int(minutes) + 10 * int(seconds) + int(tenths)) * RATE // 10 for minutes, seconds, tenths in times]
+    assert starts[0] == 0
+    for verse, start, end in zip(verses, starts, starts[1:] + [len(whole)], strict=True):
+        assert whole[start:end] == play(verse), verse
+
+    heard = [check_bells(verse) for verse in verses]
+    assert [int(count) for count in re.findall(r"(\d+) bells?\.", receipt)] == heard + [sum(heard)]
+
+
+check_poem(["we were / here,\nwe were free", "the bees sleep\nin / the reeds", "'", "a calm wind", "/\ne"])
 check_bells("we were here / we were free")
 check_bells("/eeee, the bee / sleeps.")
 check_bells("a calm wind / drifts on")
