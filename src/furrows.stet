@@ -13,8 +13,8 @@ pub const height = 176
 // The top of the soil, below the top of the furrow's strip.
 const ground = 120
 
-// What the drawings below refer to by id.
-pub const shapes: Html = embed "art/plants.svg"
+const style: Html = embed "art/style.svg"
+const plant_shapes: Html = embed "art/plants.svg"
 
 const petal_colors: List<Text> = ["#7d86d6", "#e58a9c", "#a982cf", "#f0a35e", "#6aa8d8"]
 
@@ -108,13 +108,30 @@ fn plant(place: Place, column: Int) -> Html {
   }
 }
 
+// The soil is level from `-reach` to `reach`, apart from its waves, and has a cane at each end.
+fn soil(reach: Int) -> Html {
+  // The last wave takes up what's left over.
+  waves = "q40 -5 80 -1{"t80 0".repeat(2 * reach / 80 - 2)}t{80 + 2 * reach % 80} 1"
+  """
+    <g id="soil">
+        <path d="M{-reach - 2} 4V-102M{reach + 2} 4V-102" stroke="#c2a370" stroke-width="4" stroke-linecap="round"/>
+        <path d="M{-reach} 0{waves}q14 2 14 23t-14 23H{-reach}q-14 -2 -14 -23t14 -23z" fill="#805a3e"/>
+        <path d="M{2 - reach} 41H{reach - 2}" stroke="#6a4830" stroke-width="3" stroke-linecap="round" stroke-dasharray="46 9 18 12"/>
+        <path d="M{4 - reach} 6H{reach - 2}" stroke="#9c7553" stroke-width="2.4" stroke-linecap="round" stroke-dasharray="0 23 1 14 0 31"/>
+      </g>
+    """
+}
+
+// What the drawings refer to by id.
+pub fn shapes() -> Html { "{style}<defs>\n  {soil(320)}\n{plant_shapes}</defs>\n" }
+
 // The twine between the canes is the stave. Its golden line is at the height of the home note.
-fn stave() -> Html {
+fn stave(reach: Int) -> Html {
   var lines = List<Html>()
   for pitch in Pitch.all {
     kind = if pitch is :home { "twine home" } else { "twine" }
     if Int(pitch) % 2 == 0 {
-      lines.push("<path class='{kind}' d='M-322 {-stem_height(pitch)}H322'/>")
+      lines.push("<path class='{kind}' d='M{-reach - 2} {-stem_height(pitch)}H{reach + 2}'/>")
     }
   }
 
@@ -129,7 +146,7 @@ fn positions(furrow: [Place]) -> List<Int> {
   // The plants go from left to right, and each has a column to itself.
   claim every at in 1..result.size { result[at] - result[at - 1] >= column_width }
 
-  // All but a space are on the soil, which art/plants.svg draws from -320 to 320.
+  // All but a space are on the soil, which is drawn from -320 to 320.
   claim every at, place in furrow {
     if place.glyph != " " { result[at].abs() + column_width / 2 <= 320 }
   }
@@ -147,5 +164,5 @@ pub fn draw(furrow: [Place], top: Int) -> Html {
     plants.push("<g transform='translate({x})'>{plant(furrow[column], column)}</g>\n")
   }
 
-  "<g transform='translate(0 {top + ground})'>{stave()}<use href='#soil'/>\n{plants}</g>\n"
+  "<g transform='translate(0 {top + ground})'>{stave(320)}<use href='#soil'/>\n{plants}</g>\n"
 }

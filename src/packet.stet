@@ -7,8 +7,10 @@ import ./receipt
 const width = 780
 const margin = 20
 
-// The flap, the title and the picture of the guards.
+// The words on the flap, the title and the picture of the guards, and the figures in that picture.
 const heading: Html = embed "art/heading.svg"
+const figures: Html = embed "art/figures.svg"
+
 const heading_height = 406
 const label_height = 210
 
@@ -18,6 +20,15 @@ fn paper(height: Int) -> Html {
     <rect x="{left}" width="{width}" height="{height}" fill="#dfe5d3"/>
     <rect x="{left + margin + 4}" y="{margin + 6}" width="{width - 2 * margin}" height="{height - 2 * margin}" rx="8" fill="#c3cbb4"/>
     <rect x="{left + margin}" y="{margin}" width="{width - 2 * margin}" height="{height - 2 * margin}" rx="8" fill="#faf2dc"/>
+    """
+}
+
+fn flap() -> Html {
+  edge = width / 2 - margin
+  """
+    <!-- The flap, with a hole to hang the packet by. -->
+    <path d="M{-edge} 20H{edge}V52L{edge - 30} 78H{30 - edge}L{-edge} 52z" fill="#3f7350"/>
+    <path d="M{18 - edge} 46L{38 - edge} 68H{edge - 38}L{edge - 18} 46" fill="none" stroke="#faf2dc" stroke-opacity=".5" stroke-dasharray="5 5"/>
     """
 }
 
@@ -60,8 +71,10 @@ pub fn draw(poem: Poem) -> Text {
   picture: Html = """
     <svg xmlns="http://www.w3.org/2000/svg" width="{width}" height="{height}" viewBox="{-width / 2} 0 {width} {height}" font-family="Georgia, 'DejaVu Serif', serif" text-anchor="middle">
     <title>The Confiscated Note: {title}</title>
-    {furrows.shapes}
+    {furrows.shapes()}
     {paper(height)}
+    {figures}
+    {flap()}
     {heading}
     {garden}
     <g transform="translate(0 {top})">{label(poem)}</g>

@@ -1,18 +1,3 @@
-<style>
-  .seed { font-size: 25px; fill: #fbf1d9 }
-  .seed.home { fill: #ffd35e }
-  .stem, .stalk { fill: none; stroke: #5d8a47; stroke-width: 1.7; stroke-linecap: round }
-  .stalk { stroke: #3f7350; stroke-width: 2.2 }
-  .twine { stroke: #dccca6; stroke-width: 1 }
-  .twine.home { stroke: #e2b34c; stroke-dasharray: 6 4 }
-</style>
-<defs>
-  <g id="soil">
-    <path d="M-322 4V-102M322 4V-102" stroke="#c2a370" stroke-width="4" stroke-linecap="round"/>
-    <path d="M-320 0q40 -5 80 -1t80 0t80 0t80 0t80 0t80 0t80 0t80 1q14 2 14 23t-14 23H-320q-14 -2 -14 -23t14 -23z" fill="#805a3e"/>
-    <path d="M-318 41H318" stroke="#6a4830" stroke-width="3" stroke-linecap="round" stroke-dasharray="46 9 18 12"/>
-    <path d="M-316 6H318" stroke="#9c7553" stroke-width="2.4" stroke-linecap="round" stroke-dasharray="0 23 1 14 0 31"/>
-  </g>
   <path id="leaf" d="M0 0C1 -8 8 -10 15 -7C13 1 6 4 0 0z"/>
   <g id="hole">
     <ellipse cy="25" rx="12" ry="9.5" fill="#a8805a"/>
@@ -32,4 +17,3 @@
     <path d="M0 -80V36" stroke="#c8604f" stroke-width="9" stroke-dasharray="15 15"/>
     <path d="M-9 -91L0 -103L9 -91z" fill="#3d5a6c"/>
   </g>
-</defs>

@@ -1,0 +1,12 @@
+#!/bin/sh
+# A text of one line gives the receipt and the files that it did before there were poems.
+set -eu
+
+check() {
+  "$PROGRAM" "$2" > receipt
+  [ "$(cat receipt note/tune.wav note/packet.svg | cksum)" = "$1" ] || { echo "changed: $2"; exit 1; }
+}
+
+check '3145658572 1757973' 'we were here / we were free'
+check '2324173289 1440360' 'a calm wind / drifts on'
+check '466344611 2254899' 'antidisestablishmentarianism, é & <more>'
