@@ -1,11 +1,12 @@
 // The seed packet: the score, as an SVG picture. Its middle is at x = 0.
 import markup
-import ./furrows
+import ./furrows { Plot }
 import ./poem { Poem }
 import ./receipt
 
-const width = 780
+// From the picture's edge to the paper, and to the ends of the soil and the label.
 const margin = 20
+const inset = 56
 
 // The words on the flap, the title and the picture of the guards, and the figures in that picture.
 const heading: Html = embed "art/heading.svg"
@@ -14,7 +15,14 @@ const figures: Html = embed "art/figures.svg"
 const heading_height = 406
 const label_height = 210
 
-fn paper(height: Int) -> Html {
+// In pixels. Only the furrows are ever scaled down to fit, so the other words stay easy to read.
+fn width_for(plot: Plot) -> Int {
+  claim 780 <= result <= 1280
+
+  plot.width() + 2 * inset
+}
+
+fn paper(width: Int, height: Int) -> Html {
   left = -width / 2
   """
     <rect x="{left}" width="{width}" height="{height}" fill="#dfe5d3"/>
@@ -23,7 +31,7 @@ fn paper(height: Int) -> Html {
     """
 }
 
-fn flap() -> Html {
+fn flap(width: Int) -> Html {
   edge = width / 2 - margin
   """
     <!-- The flap, with a hole to hang the packet by. -->
@@ -32,12 +40,13 @@ fn flap() -> Html {
     """
 }
 
-fn label(poem: Poem) -> Html {
+fn label(poem: Poem, width: Int) -> Html {
+  edge = width / 2 - inset
   """
-    <rect x="-334" y="18" width="668" height="148" rx="10" fill="#fffaf0" stroke="#35573f" stroke-width="2"/>
+    <rect x="{-edge}" y="18" width="{2 * edge}" height="148" rx="10" fill="#fffaf0" stroke="#35573f" stroke-width="2"/>
     <text y="64" font-size="32" fill="#35573f">{receipt.contents(poem.taken_count())}</text>
     <text y="94" font-size="15" font-style="italic" fill="#8a6a45">{receipt.poem_remark(poem)}</text>
-    <path d="M-300 111H300" stroke="#dccca6"/>
+    <path d="M{34 - edge} 111H{edge - 34}" stroke="#dccca6"/>
     <g font-size="13" fill="#6a4830">
     <text y="132">Sow from left to right, and play twice. A taller sprout is a higher note.</text>
     <text y="151">Each leaf is one beat, and the golden twine is home.</text>
@@ -59,25 +68,24 @@ fn stamp() -> Html {
 
 pub fn draw(poem: Poem) -> Text {
   lines = poem.lines()
-  var garden = List<Html>(), top = heading_height
-  for furrow in lines.flat_map(line => furrows.split(line)) {
-    garden.push(furrows.draw(furrow, top))
-    top += furrows.height
-  }
+  plot = Plot.of(lines)
+  var top = heading_height
+  garden = plot.sow(lines, edit top)
 
+  width = width_for(plot)
   height = top + label_height
   title = receipt.spelled(lines.first() else [], "_")
   earned_stamp: Html = if poem.earns_stamp() { stamp() } else { "" }
   picture: Html = """
     <svg xmlns="http://www.w3.org/2000/svg" width="{width}" height="{height}" viewBox="{-width / 2} 0 {width} {height}" font-family="Georgia, 'DejaVu Serif', serif" text-anchor="middle">
     <title>The Confiscated Note: {title}</title>
-    {furrows.shapes()}
-    {paper(height)}
+    {plot.shapes()}
+    {paper(width, height)}
     {figures}
-    {flap()}
+    {flap(width)}
     {heading}
     {garden}
-    <g transform="translate(0 {top})">{label(poem)}</g>
+    <g transform="translate(0 {top})">{label(poem, width)}</g>
     {earned_stamp}
     </svg>
 

@@ -11,8 +11,8 @@ import drawing
 SVG = "{http://www.w3.org/2000/svg}"
 
 
-def draw(sentence):
-    subprocess.run([os.environ["PROGRAM"]], input=sentence.encode(), check=True, stdout=subprocess.DEVNULL)
+def draw(text):
+    subprocess.run([os.environ["PROGRAM"]], input=text.encode(), check=True, stdout=subprocess.DEVNULL)
     return xml.parse("note/packet.svg").getroot()
 
 
@@ -28,8 +28,8 @@ def brightness(color):
     return sum(bytes.fromhex(color.removeprefix("#"))) / (3 * 255)
 
 
-def check_packet(sentence, sown, bells):
-    packet = draw(sentence)
+def check_packet(text, sown, bells):
+    packet = draw(text)
     texts = list(packet.iter(SVG + "text"))
     assert "".join(text.text for text in texts if "seed" in text.get("class", "")) == sown
     assert f"Contents: {bells:,} bells" in [text.text for text in texts]
@@ -54,9 +54,12 @@ def check_layout(packet):
     view = [picture.left, picture.top, picture.right - picture.left, picture.bottom - picture.top]
     assert drawing.numbers(packet.get("viewBox")) == view
     assert [float(packet.get("width")), float(packet.get("height"))] == view[2:]
+    assert 780 <= view[2] <= 1280
 
     _backdrop, _shadow, paper, *printed = picture.parts
     assert all(paper.holds(part) for part in printed)
+    (flap,) = [part for part in printed if part.element.get("fill") == "#3f7350"]
+    assert (flap.left, flap.top, flap.right) == (paper.left, paper.top, paper.right)
 
     furrows = furrows_of(picture)
     (label,) = [part for part in printed if "Contents: " in "".join(part.element.itertext())]
@@ -120,20 +123,39 @@ def check_seeds_show():
     assert len(inks) == 2 and all(brightness(ink) - brightness(soil.get("fill")) > 0.3 for ink in inks), inks
 
 
-def check_sown_in_order(sentence, expected):
+def check_sown_in_order(text, expected):
     """Reads the furrows back, with a _ for each hole. Nothing is drawn for a space."""
     def read(plant):
         if plant.having("href", "#hole"):
             return "_"
         return "/" if plant.having("href", "#post") else "".join(plant.element.itertext())
 
-    furrows = furrows_of(drawing.measure(draw(sentence)))
+    furrows = furrows_of(drawing.measure(draw(text)))
     assert ["".join(read(plant) for plant in plants_of(furrow)) for furrow in furrows] == expected
 
 
+def check_width(places):
+    """A poem's furrows begin at one left edge, and the longest fills the soil, which fills the paper."""
+    packet = draw("a\n" + "b" * places + "\n" + "c" * min(places, 72))
+    check_layout(packet)
+    assert int(packet.get("width")) == min(780 + 34 * max(places - 18, 0), 1280)
+
+    picture = drawing.measure(packet)
+    short, long, *carried, last = [plants_of(furrow) for furrow in furrows_of(picture)]
+    assert len(long) == min(places, 72) and bool(carried) == (places > 72)
+    assert short[0].x == long[0].x == last[0].x < picture.left + 120
+    assert all(plants[0].x >= long[2].x for plants in carried)
+    assert places < 18 or long[-1].x > picture.right - 120
+    assert all(seed.bottom - seed.top > 11 for seed in picture.having("class", "seed")), "too small to read"
+
+
+for places in [*range(1, 75), 300]:
+    check_width(places)
 check_sprouts()
 check_seeds_show()
 check_sown_in_order("We were here / we were free, / Éa!", ["Wewerehere/", "w_w_r_fr__,/", "_a!"])
+check_sown_in_order("We were here / we were free,\nÉa!\n\nÉa!", ["Wewerehere/w_w_r_fr__,", "_a!", "Éa!"])
+check_packet("/" + "bee " * 50 + "\nquiz" + " " * 200 + "e", "b" * 50 + "quiz", 101)
 check_packet("we were here / we were free", "wewereherewwrfr", 5)
 check_packet("<a href='x'>&amp;\x01]]>", "<ahref='x'>&amp;]]>", 0)
 check_packet("/" + "bee" * 500, "b" * 500, 1000)
