@@ -51,3 +51,39 @@ test "the label's remark is true of the whole poem" {
   )
   expect draw(Poem.read(text)).contains(">{remark}")
 }
+
+// A verse's lines. A star at the start of each keeps it from being blank.
+type Lines = List<List<Piece>> where it.size >= 1
+type Verses = List<Lines> where it.size >= 2
+
+fn written(lines: Lines) -> Text {
+  lines.map(line => "*{line.map(piece => piece.text).join("")}").join("\n")
+}
+
+test "each bed has its own verse's holes, flowers, count, time and stamp" (verses: Verses) {
+  poem = Poem.read(verses.map(lines => written(lines)).join("\n\n"))
+  svg = draw(poem)
+  beds = svg.split_text("<g class=\"bed\">")[1..]
+  expect beds.size == verses.size
+
+  var total = 0, has_e = false
+  for at, lines in verses {
+    pieces = lines.flat_map(line => line)
+    taken = pieces[pieces.find(:post) else pieces.size..].count(piece => piece.has_e)
+    expect beds[at].count("href=\"#hole\"") == taken and beds[at].count("href=\"#flower\"") == taken
+    expect beds[at].contains(">{receipt.heading(at + 1, poem.verses[at])} · {taken} bell")
+    expect beds[at].contains("class=\"stamp\"") == not pieces.any(piece => piece.has_e)
+    total += taken
+    has_e = has_e or pieces.any(piece => piece.has_e)
+  }
+
+  expect svg.contains(">Contents: {total.with_commas()} bell")
+  expect svg.contains("id=\"stamp\"") == not has_e
+}
+
+test "one verse has no bed, and only the big stamp" {
+  svg = draw(Poem.read("a calm wind\ndrifts on"))
+  expect svg.contains("id=\"stamp\"")
+    and svg.count(receipt.stamp) == 1
+    and not svg.contains("Verse")
+}

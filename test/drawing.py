@@ -77,9 +77,10 @@ def outline(element, font_size):
         case "circle" | "ellipse":
             rx, ry = get("r") + get("rx"), get("r") + get("ry")
             return corners(get("cx") - rx, get("cy") - ry, 2 * rx, 2 * ry)
-        case "text":  # Text is centered. Fonts differ, so its size is an estimate.
+        case "text":  # Fonts differ, so its size is an estimate.
             width = 0.6 * font_size * len(element.text)
-            return corners(get("x") - width / 2, get("y") - 0.8 * font_size, width, font_size)
+            left = get("x") - (0 if element.get("text-anchor") == "start" else width / 2)
+            return corners(left, get("y") - 0.8 * font_size, width, font_size)
     return []
 
 

@@ -4,7 +4,7 @@ import os
 import re
 import subprocess
 import xml.etree.ElementTree as xml
-from itertools import pairwise
+from itertools import combinations, pairwise
 
 import drawing
 
@@ -17,7 +17,11 @@ def draw(text):
 
 
 def furrows_of(picture):
-    return [part for part in picture.parts if part.having("href", "#soil")]
+    return [shape for shape in picture.all() if any(part.element.get("href") == "#soil" for part in shape.parts)]
+
+
+def words_of(shape):
+    return "".join(shape.element.itertext())
 
 
 def plants_of(furrow):
@@ -38,10 +42,10 @@ def check_packet(text, sown, bells):
     assert all(use.get("href") in ids for use in packet.iter(SVG + "use"))
 
     # A hole and its flower are drawn in one group, with the flower straight above.
-    beds = [[use for use in group if use.get("href") in ("#hole", "#flower")] for group in packet.iter()]
-    beds = [bed for bed in beds if bed]
-    assert len(beds) == bells
-    for hole, flower in beds:
+    pairs = [[use for use in group if use.get("href") in ("#hole", "#flower")] for group in packet.iter()]
+    pairs = [pair for pair in pairs if pair]
+    assert len(pairs) == bells
+    for hole, flower in pairs:
         assert (hole.get("href"), flower.get("href")) == ("#hole", "#flower")
         assert hole.get("x") == flower.get("x") and int(flower.get("y")) < 0
 
@@ -62,11 +66,16 @@ def check_layout(packet):
     assert (flap.left, flap.top, flap.right) == (paper.left, paper.top, paper.right)
 
     furrows = furrows_of(picture)
-    (label,) = [part for part in printed if "Contents: " in "".join(part.element.itertext())]
+    (label,) = [part for part in printed if "Contents: " in words_of(part)]
     for upper, lower in pairwise(furrows + [label]):
         assert upper.bottom <= lower.top
-    for part in furrows + [label]:
+    beds = picture.having("class", "bed")
+    for part in (beds or furrows) + [label]:
         assert not any(other.overlaps(part) for other in printed if other is not part)
+    for bed in beds:
+        edging, *inside = bed.parts
+        assert drawing.tag(edging.element) == "rect" and all(edging.holds(part) for part in inside)
+        assert not any(one.overlaps(other) for one, other in combinations(inside, 2))
 
     card, *lines = label.parts
     assert drawing.tag(card.element) == "rect" and all(card.holds(line) for line in lines)
@@ -128,7 +137,7 @@ def check_sown_in_order(text, expected):
     def read(plant):
         if plant.having("href", "#hole"):
             return "_"
-        return "/" if plant.having("href", "#post") else "".join(plant.element.itertext())
+        return "/" if plant.having("href", "#post") else words_of(plant)
 
     furrows = furrows_of(drawing.measure(draw(text)))
     assert ["".join(read(plant) for plant in plants_of(furrow)) for furrow in furrows] == expected
@@ -149,6 +158,32 @@ def check_width(places):
     assert all(seed.bottom - seed.top > 11 for seed in picture.having("class", "seed")), "too small to read"
 
 
+def check_beds(poem, expected):
+    """Reads back each bed's heading and any stamp, and counts its furrows and its flowers."""
+    packet = draw(poem)
+    check_layout(packet)
+    found = []
+    for bed in drawing.measure(packet).having("class", "bed"):
+        heading = bed.parts[1]
+        assert heading.bottom <= furrows_of(bed)[0].top and heading.bottom - heading.top >= 16
+        stamps = [words_of(stamp).strip() for stamp in bed.having("class", "stamp")]
+        found.append((words_of(heading), *stamps, len(furrows_of(bed)), len(bed.having("href", "#flower"))))
+    assert found == expected, found
+
+
+check_beds("a calm wind / drifts on\n\nthe end\n\n/\nhome", [
+    ("Verse 1, at 0:00.0 · 0 bells", "Nothing to declare", 1, 0),
+    ("Verse 2, at 0:16.2 · 0 bells", 1, 0),
+    ("Verse 3, at 0:24.0 · 1 bell", 2, 1),
+])
+check_beds("/" + "e" * 100 + "\n\n" + "z/" * 36, [
+    ("Verse 1, at 0:00.0 · 100 bells", 2, 100),
+    ("Verse 2, at 1:25.4 · 0 bells", "Nothing to declare", 1, 0),
+])
+check_beds("quiz/quiz/quiz/qu/\n\nz", [
+    ("Verse 1, at 0:00.0 · 0 bells", "Nothing to declare", 1, 0),
+    ("Verse 2, at 0:17.4 · 0 bells", "Nothing to declare", 1, 0),
+])
 for places in [*range(1, 75), 300]:
     check_width(places)
 check_sprouts()
