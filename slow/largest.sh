@@ -1,6 +1,7 @@
 #!/bin/sh
 # Plays the longest tune that a WAV can hold, which is 121,728 beats a round, and one beat more.
-# It takes up to a minute and 4 GiB of disk. Set PROGRAM to the built program's whole path.
+# Then it does the same for a poem of short verses. It takes up to two minutes and 4 GiB of disk.
+# Set PROGRAM to the built program's whole path.
 set -eu
 
 folder=$(mktemp -d)
@@ -16,5 +17,21 @@ grep -q 'Contents: 25,355 bells' receipt
 printf z >> sentence
 code=0
 "$PROGRAM" < sentence 2> err || code=$?
+[ "$code" = 2 ]
+grep -q 'too long' err
+
+# 5,661 verses of 43 beats and one of 55 fill all 243,478.
+rm -r note
+python3 -c 'print("z/e\nzz\n\n" * 5661 + "z" * 17, end="")' > poem
+"$PROGRAM" < poem > receipt
+grep -q '^Verse 5662, at 811:24.6$' receipt
+grep -q '^In all: 5,662 verses, 5,661 bells.$' receipt
+grep -q '>Verse 5662, at 811:24.6 · 0 bells<' note/packet.svg
+[ "$(grep -c '"#flower"' note/packet.svg)" = 5661 ]
+[ $(wc -c < note/tune.wav) = $((44 + 243478 * 8820 * 2)) ]
+
+printf z >> poem
+code=0
+"$PROGRAM" < poem 2> err || code=$?
 [ "$code" = 2 ]
 grep -q 'too long' err

@@ -19,3 +19,7 @@ def check_refused(text):
 check_refused("the bees sleep. " * (SIZE // 16))
 check_refused("a" + " " * SIZE + "b")
 check_refused("\n" * (SIZE // 2) + "z" * (SIZE // 2))
+check_refused("the bees\nsleep.\n" * (SIZE // 16))
+check_refused("*\r" * (SIZE // 2))
+check_refused("*\r\n\r\n" * (SIZE // 5))
+check_refused(("z" * 9_999 + "\n") * (SIZE // 10_000))
