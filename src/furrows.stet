@@ -69,7 +69,7 @@ data Furrow { places: List<Place>, indent: Int }
 
 // Whether there are enough columns for these places.
 spec fn fits(places: [Place], columns: Int) -> Bool {
-  places.size <= columns or (places.size == columns + 1 and places[columns].glyph == " ")
+  places.size <= columns or (places.size == columns + 1 and places.last()?.glyph == " ")
 }
 
 // How many places go in the next furrow. It ends after a word if it can, and it prefers to end at

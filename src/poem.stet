@@ -18,6 +18,9 @@ pub type Poem { pub readonly verses: List<Verse> = [], pub readonly beats: Int =
 
 // Does nothing if there are no marks, so that a run of blank lines ends just one verse.
 fn Poem.add_verse(edit self, marks: [Mark]) {
+  claim @beats
+    == old @beats + if marks.is_empty() { 0 } else { 2 * marks.sum(mark => mark.sign.beats()) + 21 }
+
   if marks.is_empty() { return }
   score = Score.of(marks)
   @verses.push(Verse { score, start: @beats })
@@ -31,7 +34,13 @@ pub fn Poem.read(text: Str, max_beats: Size = system.no_limit) -> Poem {
 
   var poem = Poem {}, verse = List<Mark>(), verse_beats = 0
   for up_to_lf in text.split('\n') {
+    invariant verse_beats == verse.sum(mark => mark.sign.beats())
+    invariant poem.beats + (if verse.is_empty() { 0 } else { 2 * verse_beats + 21 }) <= max_beats
+
     for line in up_to_lf.trim_suffix("\r").split('\r') {
+      invariant verse_beats == verse.sum(mark => mark.sign.beats())
+      invariant poem.beats + (if verse.is_empty() { 0 } else { 2 * verse_beats + 21 }) <= max_beats
+
       marks = notation.read(line, max_beats)
       if marks.is_empty() {
         poem.add_verse(verse)

@@ -47,6 +47,9 @@ pub fn Score.of(marks: [Mark]) -> Score {
 
 // The places of each line, without the breaks between them.
 pub fn Score.lines(self) -> List<[Place]> {
+  claim result.flat_map(line => line) == @places.filter(place => place.glyph != "\n")
+  claim result.size == @places.count(place => place.glyph == "\n") + 1
+
   @places.split_where(place => place.glyph == notation.line_break.glyph)
 }
 
