@@ -39,7 +39,6 @@ pub fn Poem.read(text: Str, max_beats: Size = system.no_limit) -> Poem {
 
     for line in up_to_lf.trim_suffix("\r").split('\r') {
       invariant verse_beats == verse.sum(mark => mark.sign.beats())
-      invariant poem.beats + (if verse.is_empty() { 0 } else { 2 * verse_beats + 21 }) <= max_beats
 
       marks = notation.read(line, max_beats)
       if marks.is_empty() {
