@@ -9,6 +9,8 @@ expect what_is_left("no border here") == "no border here"
 expect what_is_left("/Été") == "/_t_"
 expect what_is_left("me/me/me") == "me/m_/m_"
 expect what_is_left("e/") == "e/"
+expect what_is_left("/ cœur Æsop") == "/ cœur Æsop"
+expect what_is_left("/ coeur Aesop") == "/ co_ur A_sop"
 
 test "a taken E keeps its time" {
   expect score_of("/bed").places.map(place => place.start) == [0, 3, 4, 6]
@@ -18,6 +20,7 @@ test "a taken E keeps its time" {
 test "only a sentence with no E at all earns the stamp" {
   expect score_of("a calm wind / drifts on").earns_stamp()
   expect score_of("no post in sight").earns_stamp()
+  expect score_of("/ cœur").earns_stamp()
   expect not score_of("hello / world").earns_stamp()
   expect not score_of("world / hello").earns_stamp()
 }
