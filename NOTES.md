@@ -1,7 +1,10 @@
 # Notes
 
 ## Open questions
-None.
+- **Where does a question take b, d, p or s?** One step up from their C♯4 is E4, the home note, which
+  rule 1 keeps for E. So they step over it to F♯4, as do the digits and other letters that play C♯4,
+  and "is it us?" gives "Rising: s to F♯4". They could stay as they are instead, but then such a
+  question would sound like a statement.
 
 ## Rules that must always hold
 1. Only E plays the home note. No other letter does, in any octave.
@@ -16,6 +19,9 @@ None.
 8. A poem's sound is its verses' own sounds end to end, sample for sample.
 9. Every printed time is when its verse begins in the sound.
 10. Every line is sown once and in order, on the paper, and no furrow holds parts of two lines.
+11. A question mark changes the pitch of one note at most, and every note keeps its start and its
+    length. Without a question mark, nothing rises.
+12. The receipt and the sprout give the note that's heard.
 
 ## Other rules
 - A verse whose Es all stay at home loses nothing, but gets no stamp.
@@ -31,6 +37,13 @@ None.
   ß is one short note of its own, and isn't read as ss.
 - 、 is a comma, and 。 is a full stop.
 - A character that stands for several, such as ﬁ, ™ or …, is read as the first of them.
+- The nearest letter or digit before a question mark on its line rises one step in both rounds,
+  whatever marks lie between, and only once. An E or a G♯5 stays, and nothing rises in its place.
+- A step goes to the next note in README.md's table that isn't home, so C♯5 rises to F♯5, not E5.
+- Whatever is read as ? is a question mark, such as ？, ⁇ and ⁈. ¿, ‽, ❓ and the Arabic ؟ take no
+  time and raise nothing, and ⁉ is read as !.
+- A verse in which any note rose lists them just before its contents, in order and each as it's
+  written, as in "Rising: y to C♯4, O to B4". The list is one line, however long.
 - A line ends at LF, CR LF or CR, in standard input or in an argument. Other white space is a space.
   White space at a line's ends and invisible characters are left out.
 - One or more blank lines end a verse, and those at the start or end are left out. A line of marks
