@@ -158,7 +158,7 @@ fn plant(place: Place, column: Int) -> Html {
     :e => "{sprout(:home, place.sign.beats())}<text class='seed home' y='31'>{place.glyph}</text>"
     :note(pitch, beats) => "{sprout(pitch, beats)}<text class='seed' y='31'>{place.glyph}</text>"
     :post => "<use href='#post'/>"
-    :rest(_) => if place.glyph == " " {
+    :question | :rest(_) => if place.glyph == " " {
       ""
     } else {
       "<text class='seed' y='31'>{place.glyph}</text>"

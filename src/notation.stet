@@ -25,7 +25,7 @@ pub type Beats = Int where 0 <= it <= 4
 pub type NoteBeats = Int where 1 <= it <= 2
 
 // What one character stands for. `e` is the letter E, and `note` is any other letter or a digit.
-pub type Sign = e | note(AwayPitch, NoteBeats) | post | rest(Beats)
+pub type Sign = e | note(AwayPitch, NoteBeats) | post | question | rest(Beats)
 
 // One character as a reader sees it, and its meaning.
 pub data Mark { glyph: Text, sign: Sign }
@@ -33,11 +33,13 @@ pub data Mark { glyph: Text, sign: Sign }
 const consonant_beats = 1
 const vowel_beats = 2
 const post_beats = 3
+const long_pause_beats = 4
 
 pub fn Sign.beats(self) -> Beats {
   match self {
     :e => vowel_beats
     :post => post_beats
+    :question => long_pause_beats
     :note(_, beats) => beats
     :rest(beats) => beats
   }
@@ -47,7 +49,7 @@ pub fn Sign.pitch(self) -> Pitch? {
   match self {
     :e => :home
     :note(pitch, _) => pitch
-    :post | :rest(_) => none
+    :post | :question | :rest(_) => none
   }
 }
 
@@ -76,6 +78,7 @@ fn sign_of(plain: Char, kind: Kind) -> Sign {
   claim never panics
   claim (result is :e) == (plain == 'e')
   claim (result is :post) == (plain == '/')
+  claim (result is :question) == (plain == '?')
 
   // E alone plays the home note, in any octave.
   claim (result.pitch() is some(pitch) and pitch.semitones_above_home % 12 == 0) == (plain == 'e')
@@ -83,10 +86,11 @@ fn sign_of(plain: Char, kind: Kind) -> Sign {
   match plain {
     'e' => :e
     '/' => :post
+    '?' => :question
     'a' | 'i' | 'o' | 'u' => :note(pitch_of(plain), vowel_beats)
     ' ' | '-' => :rest(1)
     ',' | ';' | ':' | '‒' | '–' | '—' | '―' | '⸺' | '⸻' | '、' => :rest(3)
-    '.' | '!' | '?' | '。' => :rest(4)
+    '.' | '!' | '。' => :rest(long_pause_beats)
     else => match kind {
       :letter_or_digit => :note(pitch_of(plain), consonant_beats)
       :dash => :rest(1)

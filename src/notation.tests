@@ -71,7 +71,16 @@ test "the scale is E major pentatonic, from low to high, and each note is what i
 }
 
 test "punctuation rests, and other symbols take no time" {
-  expect signs("-,.?'🌱") == [:rest(1), :rest(3), :rest(4), :rest(4), :rest(0), :rest(0)]
+  expect signs("-,.?'🌱") == [:rest(1), :rest(3), :rest(4), :question, :rest(0), :rest(0)]
+}
+
+test "a question mark counts in any width, and one that stands for two is read as the first" {
+  expect signs(each("?", "？", "﹖", "︖", "⁇", "⁈", "?\u{fe0f}")) == [:question]
+  expect signs("⁉") == signs("!")
+}
+
+test "an opening question mark takes no time, and nor do others that aren't read as ?" {
+  expect signs(each("¿", "‽", "❓", "\u{61f}")) == [:rest(0)]
 }
 
 test "an accent by itself takes no time, like the apostrophe that it's often typed for" {
