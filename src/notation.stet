@@ -19,6 +19,18 @@ pub table Pitch | label: Str | semitones_above_home: Int {
 // The pitches of everything but E.
 pub type AwayPitch = Pitch where it.semitones_above_home % 12 != 0
 
+// The next pitch up, or none from the top. It steps over the home note, which is E's alone.
+table step_up(pitch: Pitch) -> AwayPitch? {
+  :b3                => :c_sharp4
+  :c_sharp4 or :home => :f_sharp4
+  :f_sharp4          => :g_sharp4
+  :g_sharp4          => :b4
+  :b4                => :c_sharp5
+  :c_sharp5          => :f_sharp5
+  :f_sharp5          => :g_sharp5
+  :g_sharp5          => none
+}
+
 pub type Beats = Int where 0 <= it <= 4
 
 // A note always takes time, so two never start together. The mixer has no headroom for that.
@@ -51,6 +63,12 @@ pub fn Sign.pitch(self) -> Pitch? {
     :note(pitch, _) => pitch
     :post | :question | :rest(_) => none
   }
+}
+
+// What a sign becomes at the end of a question, or none if it stays as it is.
+pub fn Sign.risen(self) -> Sign? {
+  :note(pitch, beats) = self else return none
+  :note(try step_up(pitch), beats)
 }
 
 // Letters that are often neighbors in English are near each other in pitch, so most tunes move by

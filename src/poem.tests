@@ -89,3 +89,8 @@ test "a poem is read as a plain reader has it, and refused just when it's too lo
     expect Poem.read(text, max_beats: beats - 1) fails TooLong {}
   }
 }
+
+test "a question mark doesn't reach back to an earlier line or verse" {
+  poem = Poem.read("t{each("\n", "\r", "\r\n", "\n\n", " /\n* ")}?")
+  expect poem.lines()[0][0] == Poem.read("t").lines()[0][0]
+}

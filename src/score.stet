@@ -2,8 +2,9 @@
 // picture are both made from it.
 import ./notation { Mark, Sign }
 
-// A mark's place in one round of the tune. `start` is in beats.
-pub data Place { glyph: Text, sign: Sign, start: Int, is_taken: Bool }
+// A mark's place in one round of the tune. `start` is in beats. `sign` is as it's played, so a note
+// that has risen holds its new pitch.
+pub data Place { glyph: Text, sign: Sign, start: Int, is_taken: Bool, has_risen: Bool }
 
 pub type Score { pub readonly places: List<Place>, pub readonly beats: Int }
   // The guards take every E past the border, and nothing else.
@@ -27,17 +28,45 @@ pub type Score { pub readonly places: List<Place>, pub readonly beats: Int }
     0 <= place.start and place.start + place.sign.beats() <= @beats
   }
 
-pub fn Score.of(marks: [Mark]) -> Score {
-  // No mark is lost, added or changed.
-  claim result.places.size == marks.size
-  claim every at, mark in marks {
-    result.places[at].glyph == mark.glyph and result.places[at].sign == mark.sign
+// For each mark, whether it's the last letter or digit before a question mark on its line.
+fn question_ends(marks: [Mark]) -> List<Bool> {
+  var ends = List.filled(marks.size, false), is_asking = false
+  for at, mark in reverse marks {
+    if mark.sign is :question {
+      is_asking = true
+    } else if mark.sign is :e | :note(..) {
+      ends[at] = is_asking
+      is_asking = false
+    } else if mark.glyph == notation.line_break.glyph {
+      is_asking = false
+    }
   }
 
+  ends
+}
+
+pub fn Score.of(marks: [Mark]) -> Score {
+  // No mark is lost or added, and only one that has risen is changed.
+  claim result.places.size == marks.size
+  claim every at, mark in marks {
+    result.places[at].glyph == mark.glyph
+      and (result.places[at].sign == mark.sign) == not result.places[at].has_risen
+  }
+
+  ends_question = question_ends(marks)
   var places = List<Place>(), beats = 0, is_past_border = false
-  for mark in marks {
+  for at, mark in marks {
+    risen = if ends_question[at] { mark.sign.risen() } else { none }
+    sign = risen else mark.sign
     is_taken = is_past_border and mark.sign is :e
-    places.push(Place { glyph: mark.glyph, sign: mark.sign, start: beats, is_taken })
+    places.push(Place {
+      glyph: mark.glyph,
+      sign,
+      start: beats,
+      is_taken,
+      has_risen: risen is not none,
+    })
+
     beats += mark.sign.beats()
     if mark.sign is :post { is_past_border = true }
   }

@@ -24,3 +24,30 @@ test "only a sentence with no E at all earns the stamp" {
   expect not score_of("hello / world").earns_stamp()
   expect not score_of("world / hello").earns_stamp()
 }
+
+fn pitches(sentence: Str) -> List<Text> {
+  score_of(sentence).places.filter_map(place => place.sign.pitch()).map(pitch => "{pitch.label}")
+}
+
+test "the last letter before a question mark plays the next note up" {
+  (letter, above) = each(("g", "b"), ("l", "h"), ("o", "c"), ("t", "a"), ("w", "k"), ("k", "z"))
+  expect pitches("it {letter}? it") == pitches("it {above}. it")
+}
+
+test "a question steps over the home note, which is E's alone" {
+  expect pitches("{each("b", "d", "p", "s", "1", "7")}?") == pitches("l")
+}
+
+test "an E or the top note stays, and nothing rises in its place" {
+  words = each("me", "/ me", "café", "quiz", "iraq")
+  expect pitches("{words}?") == pitches(words)
+  expect not score_of("{words}?").places.any(place => place.has_risen)
+}
+
+test "a note rises once, whatever lies between it and its question marks" {
+  expect pitches("go{each("??", " ?", "\" / ?!?", ". ?", "´*🌱?", "？")}") == pitches("gc")
+}
+
+test "nothing rises before an opening question mark, or after a closing one" {
+  expect pitches(each("go ¿go", "? go go")) == pitches("go go")
+}

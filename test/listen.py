@@ -99,6 +99,18 @@ for letters, hertz in HERTZ.items():
         check_tuning(play(letter), 0, hertz)
 check_tuning(play("/e"), 5 + 6 + 3, BELL)
 
+# A question takes each letter to the next note but home, in both rounds. E and the top note stay.
+for letters, above in zip(HERTZ, ["bdps", "lnr", "e", "hio", "cmtv", "afw", "kx", "qz", "qz"], strict=True):
+    for letter in letters:
+        question = play(letter + "?")
+        check_tuning(question, 0, HERTZ[above])
+        check_tuning(question, (2 if letter in "aeiou" else 1) + 4 + 6, HERTZ[above])
+
+# Nothing else changes, so a question is a statement with another letter in that place.
+assert play("are you coming?") == play("are you cominb.") != play("are you coming.")
+assert play("who is there / at the door?") == play("who is there / at the dooh.")
+assert play("is it me? / is it a quiz? and where?") == play("is it me. / is it a quiz. and where.")
+
 # A string rings for six beats, or until an E. A post knocks twice, and a bell rings for 15 beats.
 assert sounding(play("t")) == "xxxxxx." * 2 + "." * 9
 assert sounding(play("t/e")) == "xxxx........" + "xxxx" + "x" * 15 + ".."
@@ -112,5 +124,6 @@ second = (20 + 6) * BEAT
 assert both[:second] == both[second:2 * second]
 
 for letter in string.ascii_lowercase + string.digits:
-    at_home = strength(play(letter), 0, HOME) > 0.05
-    assert at_home == (letter == "e"), letter
+    for text in letter, letter + "?":
+        at_home = strength(play(text), 0, HOME) > 0.05
+        assert at_home == (letter == "e"), text

@@ -124,6 +124,15 @@ def check_sprouts():
     assert all(0 < lower < higher for lower, higher in pairwise(heights)), heights
 
 
+def check_risen_sprouts(question, alike):
+    """A question's sprouts are those of a text that has other letters for the notes that rose."""
+    def sprouts(text):
+        (furrow,) = furrows_of(drawing.measure(draw(text)))
+        return [[stem.top for stem in plant.having("class", "stem")] for plant in plants_of(furrow)]
+
+    assert sprouts(question) == sprouts(alike), question
+
+
 def check_seeds_show():
     """The letters, whose colors are in the style sheet, stand out from the soil."""
     packet = draw("be")
@@ -187,6 +196,9 @@ check_beds("quiz/quiz/quiz/qu/\n\nz", [
 for places in [*range(1, 75), 300]:
     check_width(places)
 check_sprouts()
+check_risen_sprouts("g?s?e?l?o?t?a?k?z?", "b.l.e.h.c.a.k.z.z.")
+check_risen_sprouts("why / not?? me?", "why / nof.. me.")
+check_packet("Why? / is it us？", "Why?isitus？", 0)
 check_seeds_show()
 check_sown_in_order("We were here / we were free, / Éa!", ["Wewerehere/", "w_w_r_fr__,/", "_a!"])
 check_sown_in_order("We were here / we were free,\nÉa!\n\nÉa!", ["Wewerehere/w_w_r_fr__,", "_a!", "Éa!"])
