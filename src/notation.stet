@@ -6,14 +6,14 @@ import unicode
 // out, so that a tune without its Es has nowhere to settle.
 pub table Pitch | label: Str | semitones_above_home: Int {
   b3            | "B3"       | -5
-  c_sharp4      | "C#4"      | -3
+  c_sharp4      | "C♯4"      | -3
   home          | "E4"       | 0
-  f_sharp4      | "F#4"      | 2
-  g_sharp4      | "G#4"      | 4
+  f_sharp4      | "F♯4"      | 2
+  g_sharp4      | "G♯4"      | 4
   b4            | "B4"       | 7
-  c_sharp5      | "C#5"      | 9
-  f_sharp5      | "F#5"      | 14
-  g_sharp5      | "G#5"      | 16
+  c_sharp5      | "C♯5"      | 9
+  f_sharp5      | "F♯5"      | 14
+  g_sharp5      | "G♯5"      | 16
 }
 
 // The pitches of everything but E.

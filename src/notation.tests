@@ -8,14 +8,14 @@ test "letters are notes, spaces are breaths and a slash is a post" {
 // README.md's table of letters.
 const letters_by_note: List<(Text, Text)> = [
   ("gjuy", "B3"),
-  ("bdps", "C#4"),
+  ("bdps", "C♯4"),
   ("e", "E4"),
-  ("lnr", "F#4"),
-  ("hio", "G#4"),
+  ("lnr", "F♯4"),
+  ("hio", "G♯4"),
   ("cmtv", "B4"),
-  ("afw", "C#5"),
-  ("kx", "F#5"),
-  ("qz", "G#5"),
+  ("afw", "C♯5"),
+  ("kx", "F♯5"),
+  ("qz", "G♯5"),
 ]
 
 test "every letter plays the note that README.md gives it" {
@@ -60,7 +60,7 @@ test "no hyphen or dash runs two words together" {
 
 test "the scale is E major pentatonic, from low to high, and each note is what it's called" {
   semitones_above_c =
-    Map<Text, Int>.of_pairs([("C#", 1), ("E", 4), ("F#", 6), ("G#", 8), ("B", 11)])
+    Map<Text, Int>.of_pairs([("C♯", 1), ("E", 4), ("F♯", 6), ("G♯", 8), ("B", 11)])
   for pitch in Pitch.all {
     name = pitch.label[..pitch.label.size - 1]
     octave = pitch.label.last_bytes(1).to_int() else panic("a label ends with its octave")

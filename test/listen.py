@@ -20,6 +20,7 @@ HERTZ = {
     "gjuy": 246.94, "bdps": 277.18, "e": HOME, "lnr": 369.99, "hio": 415.30,
     "cmtv": 493.88, "afw": 554.37, "kx": 739.99, "qz": 830.61,
 }
+NOTES = dict(zip(["B3", "C♯4", "E4", "F♯4", "G♯4", "B4", "C♯5", "F♯5", "G♯5"], HERTZ.values(), strict=True))
 
 
 def run(text):
@@ -88,6 +89,7 @@ def check_poem(verses):
 
 
 check_poem(["we were / here,\nwe were free", "the bees sleep\nin / the reeds", "'", "a calm wind", "/\ne"])
+check_poem(["who will go\n? and when? /\nwill we meet?", "? not i.", "why not?"])
 check_bells("we were here / we were free")
 check_bells("/eeee, the bee / sleeps.")
 check_bells("a calm wind / drifts on")
@@ -105,6 +107,11 @@ for letters, above in zip(HERTZ, ["bdps", "lnr", "e", "hio", "cmtv", "afw", "kx"
         question = play(letter + "?")
         check_tuning(question, 0, HERTZ[above])
         check_tuning(question, (2 if letter in "aeiou" else 1) + 4 + 6, HERTZ[above])
+
+# The receipt gives the note that's heard.
+for letter in "gslotak0123459Жßñ":
+    (note,) = re.findall(f"^Rising: {letter} to (.*)$", run(letter + "?"), re.MULTILINE)
+    check_tuning(play(letter + "?"), 0, NOTES[note])
 
 # Nothing else changes, so a question is a statement with another letter in that place.
 assert play("are you coming?") == play("are you cominb.") != play("are you coming.")
