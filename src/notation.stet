@@ -65,8 +65,25 @@ pub fn Sign.pitch(self) -> Pitch? {
   }
 }
 
+// Whether `high` is above `low`, with no pitch between them but home.
+pub spec fn is_one_step(low: Pitch, high: Pitch) -> Bool {
+  low.semitones_above_home < high.semitones_above_home and every between: Pitch {
+    if low.semitones_above_home < between.semitones_above_home < high.semitones_above_home {
+      between is :home
+    }
+  }
+}
+
 // What a sign becomes at the end of a question, or none if it stays as it is.
 pub fn Sign.risen(self) -> Sign? {
+  claim (result is not none) == (self is :note(pitch, _) and pitch is not :g_sharp5)
+  claim if result is some(risen) {
+    self is :note(low, beats)
+      and risen is :note(high, risen_beats)
+      and is_one_step(low, high)
+      and risen_beats == beats
+  }
+
   :note(pitch, beats) = self else return none
   :note(try step_up(pitch), beats)
 }

@@ -28,10 +28,30 @@ pub type Score { pub readonly places: List<Place>, pub readonly beats: Int }
     0 <= place.start and place.start + place.sign.beats() <= @beats
   }
 
+// Whether there's a question mark from `from` on, before any letter, digit or line break.
+spec fn question_comes_next(marks: [Mark], from: Size) -> Bool {
+  any question in from..marks.size {
+    marks[question].sign is :question and every between in from..question {
+      marks[between].sign.pitch() is none and marks[between].glyph != "\n"
+    }
+  }
+}
+
 // For each mark, whether it's the last letter or digit before a question mark on its line.
 fn question_ends(marks: [Mark]) -> List<Bool> {
+  claim result.size == marks.size
+  claim every at, mark in marks {
+    result[at] == (mark.sign.pitch() is not none and question_comes_next(marks, at + 1))
+  }
+
   var ends = List.filled(marks.size, false), is_asking = false
   for at, mark in reverse marks {
+    invariant is_asking == question_comes_next(marks, at)
+    invariant every i in 0..at { not ends[i] }
+    invariant every i in at..marks.size {
+      ends[i] == (marks[i].sign.pitch() is not none and question_comes_next(marks, i + 1))
+    }
+
     if mark.sign is :question {
       is_asking = true
     } else if mark.sign is :e | :note(..) {
@@ -53,9 +73,45 @@ pub fn Score.of(marks: [Mark]) -> Score {
       and (result.places[at].sign == mark.sign) == not result.places[at].has_risen
   }
 
+  // The last letter or digit of a question rises, unless it's an E or at the top. No other does.
+  claim every at, mark in marks {
+    result.places[at].has_risen
+      == (mark.sign is :note(pitch, _)
+        and pitch is not :g_sharp5
+        and question_comes_next(marks, at + 1))
+  }
+
+  // It goes up one step, and keeps its length.
+  claim every at, mark in marks {
+    if result.places[at].has_risen {
+      mark.sign is :note(low, _)
+        and result.places[at].sign is :note(high, _)
+        and notation.is_one_step(low, high)
+    }
+  }
+
+  claim every at, mark in marks { result.places[at].sign.beats() == mark.sign.beats() }
+
+  // No two notes are changed by one question mark, and none is changed without one.
+  claim every at, mark in marks {
+    if result.places[at].sign != mark.sign {
+      any question in at + 1..marks.size {
+        marks[question].sign is :question and every between in at + 1..question {
+          result.places[between].sign == marks[between].sign
+        }
+      }
+    }
+  }
+
   ends_question = question_ends(marks)
   var places = List<Place>(), beats = 0, is_past_border = false
   for at, mark in marks {
+    invariant is_past_border == places.any(place => place.sign is :post)
+    invariant beats == places.sum(place => place.sign.beats())
+    invariant every i, place in places {
+      place.start == places[..i].sum(earlier => earlier.sign.beats())
+    }
+
     risen = if ends_question[at] { mark.sign.risen() } else { none }
     sign = risen else mark.sign
     is_taken = is_past_border and mark.sign is :e
