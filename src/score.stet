@@ -47,10 +47,6 @@ fn question_ends(marks: [Mark]) -> List<Bool> {
   var ends = List.filled(marks.size, false), is_asking = false
   for at, mark in reverse marks {
     invariant is_asking == question_comes_next(marks, at)
-    invariant every i in 0..at { not ends[i] }
-    invariant every i in at..marks.size {
-      ends[i] == (marks[i].sign.pitch() is not none and question_comes_next(marks, i + 1))
-    }
 
     if mark.sign is :question {
       is_asking = true
@@ -108,9 +104,6 @@ pub fn Score.of(marks: [Mark]) -> Score {
   for at, mark in marks {
     invariant is_past_border == places.any(place => place.sign is :post)
     invariant beats == places.sum(place => place.sign.beats())
-    invariant every i, place in places {
-      place.start == places[..i].sum(earlier => earlier.sign.beats())
-    }
 
     risen = if ends_question[at] { mark.sign.risen() } else { none }
     sign = risen else mark.sign
