@@ -1,6 +1,7 @@
 #!/bin/sh
 # Plays the longest tune that a WAV can hold, which is 121,728 beats a round, and one beat more.
-# Then it does the same for a poem of short verses. It takes up to two minutes and 4 GiB of disk.
+# Then it does the same for a poem of short verses, and plays the most questions that fit. It takes
+# up to three minutes and 4 GiB of disk.
 # Set PROGRAM to the built program's whole path.
 set -eu
 
@@ -35,3 +36,12 @@ code=0
 "$PROGRAM" < poem 2> err || code=$?
 [ "$code" = 2 ]
 grep -q 'too long' err
+
+# 24,345 questions of five beats leave three over, and a million marks that take no time don't stop
+# the first from rising.
+rm -r note
+python3 -c 'print("s" + "*" * 1_000_000 + "?" + "t?" * 24_344 + "zzz", end="")' > questions
+"$PROGRAM" < questions > receipt
+grep -q '^Rising: s to F♯4, t to C♯5, ' receipt
+[ "$(grep -o 't to C♯5' receipt | wc -l)" = 24344 ]
+[ $(wc -c < note/tune.wav) = $((44 + (2 * 121728 + 21) * 8820 * 2)) ]

@@ -12,7 +12,8 @@ import ./wav
 
 // Turns a sentence or a poem into a tune. A slash is a border post, and past it the guards take
 // every E. A blank line ends a verse, and the next begins at home. There's no E in œ or æ, so write
-// oe or ae if you want one.
+// oe or ae if you want one. The last letter or digit before a question mark rises one step, unless
+// it's an E or already at the top.
 data Options {
   words: List<Text>,  // the text, which is read from standard input if it's left out
   out: cli.File?,     // where to save tune.wav and packet.svg, in place of ./note

@@ -10,3 +10,9 @@ check() {
 check '3145658572 1757973' 'we were here / we were free'
 check '2324173289 1440360' 'a calm wind / drifts on'
 check '466344611 2254899' 'antidisestablishmentarianism, é & <more>'
+
+# A poem with no question mark gives those that it did before questions rose.
+check '967729358 3473209' '¿we were here! / we were free.
+
+not i, 42
+by the door'
