@@ -1,10 +1,7 @@
 # Notes
 
 ## Open questions
-- **Where does a question take b, d, p or s?** One step up from their C♯4 is E4, the home note, which
-  rule 1 keeps for E. So they step over it to F♯4, as do the digits and other letters that play C♯4,
-  and "is it us?" gives "Rising: s to F♯4". They could stay as they are instead, but then such a
-  question would sound like a statement.
+None.
 
 ## Rules that must always hold
 1. Only E plays the home note. No other letter does, in any octave.
@@ -22,6 +19,7 @@
 11. A question mark changes the pitch of one note at most, and every note keeps its start and its
     length. Without a question mark, nothing rises.
 12. The receipt and the sprout give the note that's heard.
+13. A question takes C♯4 over home to F♯4, whichever letter or digit plays it.
 
 ## Other rules
 - A verse whose Es all stay at home loses nothing, but gets no stamp.
