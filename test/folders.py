@@ -1,0 +1,44 @@
+#!/usr/bin/env python3
+"""Has the built program save through links."""
+import os
+import shutil
+import subprocess
+from pathlib import Path
+
+PROGRAM = os.environ["PROGRAM"]
+NAMES = ["tune.wav", "packet.svg"]
+
+
+def play(*arguments):
+    subprocess.run([PROGRAM, *arguments], check=True, stdout=subprocess.DEVNULL)
+
+
+def files(folder):
+    return {path.name: path.read_bytes() for path in Path(folder).iterdir()}
+
+
+def check_link(out, name, target, is_there):
+    """`out` leads to the folder bed, where `name` is a link that leads by `target` to sub/real."""
+    real = Path("bed/sub/real")
+    real.parent.mkdir(parents=True)
+    if is_there:
+        real.touch(0o600)
+    Path("bed/hop").symlink_to("sub/real")
+    Path("bed", name).symlink_to(target)
+
+    play("a", "-o", out)
+    assert Path("bed", name).is_symlink() and files("bed/sub") == {"real": plain[name]}, (out, target)
+    assert {saved: Path("bed", saved).read_bytes() for saved in NAMES} == plain, (out, target)
+    assert real.stat().st_mode & 0o777 == (0o600 if is_there else 0o644), (out, target)
+    shutil.rmtree("bed")
+
+
+os.umask(0o022)
+play("a", "-o", "plain")
+plain = files("plain")
+Path("linked").symlink_to("bed")
+for name in NAMES:
+    for target in ["sub/real", "hop", "../bed/sub/real", Path("bed/sub/real").absolute()]:
+        for out in ["bed", "linked"]:
+            check_link(out, name, target, is_there=True)
+            check_link(out, name, target, is_there=False)
