@@ -1,8 +1,10 @@
 #!/usr/bin/env python3
-"""Has the built program save through links."""
+"""Has the built program save through links, and in a folder that's moved during the run."""
 import os
 import shutil
+import signal
 import subprocess
+import time
 from pathlib import Path
 
 PROGRAM = os.environ["PROGRAM"]
@@ -32,6 +34,33 @@ def check_link(out, name, target, is_there):
     assert real.stat().st_mode & 0o777 == (0o600 if is_there else 0o644), (out, target)
     shutil.rmtree("bed")
 
+
+def check_move(replace_note):
+    """Renames note while a long tune is being written there, and then calls `replace_note`."""
+    play("old / tree")
+    with subprocess.Popen([PROGRAM, "the bees / sleep. " * 800], stdout=subprocess.PIPE, stderr=subprocess.PIPE) as run:
+        while run.poll() is None and len(os.listdir("note")) == 2:
+            time.sleep(0.01)
+        run.send_signal(signal.SIGSTOP)
+        try:
+            os.rename("note", "kept")
+            replace_note()
+            replaced = files("note")
+        finally:
+            run.send_signal(signal.SIGCONT)
+        receipt, message = run.communicate()
+
+    assert (run.returncode, receipt) == (1, b""), (run.returncode, receipt[-40:])
+    assert message.startswith(b'confiscated-note: "note'), message
+    assert files("note") == replaced
+    assert sorted(os.listdir("kept")) == sorted(NAMES)
+    has_long_tune = Path("kept/tune.wav").stat().st_size > 100_000_000
+    assert has_long_tune == ("3,997 bells" in Path("kept/packet.svg").read_text())
+    shutil.rmtree("kept")
+
+
+check_move(lambda: play("a / e"))
+check_move(lambda: os.mkdir("note"))
 
 os.umask(0o022)
 play("a", "-o", "plain")
