@@ -1,4 +1,5 @@
 // These tests run the real main on a simulated machine.
+import sim
 import tasks
 import unix { SignalKind }
 import server/scenarios {
@@ -145,10 +146,10 @@ test "two runs at once leave a tune and a packet that belong together" with scen
   with_tool(() => check_concurrent("a", "/e"))
 }
 
-// Which of these folders note's tune is the same as, and then which its packet is.
-fn saved_from(folders: [Text]) -> List<Text> {
+// Which of these folders the tune in `out` is the same as, and then which its packet is.
+fn saved_from(folders: [Text], out: Str = "note") -> List<Text> {
   ["tune.wav", "packet.svg"].map(name => {
-    saved = read_file_bytes("note/{name}") else return "missing"
+    saved = read_file_bytes("{out}/{name}") else return "missing"
     folders.first_where(folder => read_file_bytes("{folder}/{name}") == saved) else "damaged"
   })
 }
@@ -209,5 +210,57 @@ test "a run that's stopped at any point leaves a matching pair of files, and not
     }
 
     expect delay > 50ms and saved_from(["old", "new"]) == ["new", "new"]
+  })
+}
+
+// What has the name note once the run's folder has been renamed to kept.
+type Successor = nothing | empty_folder | other_pair | link_to_other_pair | link_to_kept
+
+fn move_note(successor: Successor) {
+  main_host().edit_disk(disk => {
+    with Fs, Disk, FileInfo, FileControl = edit disk {
+      here = io.Folder.open_to_edit(".").into_handle()
+      expect Fs.rename(:path("note"), :path("kept")) is :done
+      match successor {
+        :nothing => {}
+        :empty_folder => expect Fs.mkdir(:path("note"), :default) is :done
+        :other_pair => expect Fs.rename(:path("spare"), :path("note")) is :done
+        :link_to_other_pair => expect FileControl.symlink_in("spare", here, "note") is :done
+        :link_to_kept => expect FileControl.symlink_in("kept", here, "note") is :done
+      }
+    }
+  })
+}
+
+test "whenever its folder is moved, a run splits no pair, and any receipt is true" with scenarios {
+  set_time_limit(120s)
+  successor = each(Successor.all)
+  operation = each(1..=60)
+  with_tool(() => {
+    expect run_command("* -o new").exit_code == 0
+    for (folder, pair) in [
+      ("old", "old"),
+      ("note", "old"),
+      ("other", "other"),
+      ("spare", "other"),
+    ] {
+      for name in ["tune.wav", "packet.svg"] { write_file("{folder}/{name}", pair) }
+    }
+
+    (result, moved) =
+      sim.pause_at_file_operation(operation, 1m, () => run_command("*"), _ => move_note(successor))
+    if operation == 60 { expect moved is none }  // So no operation was left out.
+
+    for out in ["note", "kept", "spare"] {
+      saved = saved_from(["old", "other", "new"], out)
+      expect saved[0] == saved[1] and saved[0] != "damaged"
+    }
+
+    expect not file_names().any(name => name.contains("/."))
+    if result.exit_code == 0 {
+      expect saved_from(["new"]) == ["new", "new"]
+    } else {
+      expect result.exit_code == 1 and result.stdout == "" and successor is not :link_to_kept
+    }
   })
 }
