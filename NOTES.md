@@ -20,6 +20,8 @@ None.
     length. Without a question mark, nothing rises.
 12. The receipt and the sprout give the note that's heard.
 13. A question takes C♯4 over home to F♯4, whichever letter or digit plays it.
+14. A receipt is printed only when that run's tune and packet were saved together in the folder that
+    it names. A run never splits its pair between two folders.
 
 ## Other rules
 - A verse whose Es all stay at home loses nothing, but gets no stamp.
@@ -65,3 +67,5 @@ None.
 - A run replaces the folder's tune.wav, and then its packet.svg. Each is saved whole or not at all,
   and runs that share a folder take turns. One that fails between the two leaves the new tune
   beside the old packet, and gives no receipt.
+- A run whose folder is moved or replaced after it was opened fails with exit code 1.
+- The folder may be a link. So may either file, to any place inside the folder, and it stays one.

@@ -4,6 +4,7 @@ import io
 import sockets
 import system
 import tasks
+import ./destination { Destination }
 import ./packet
 import ./poem { Poem }
 import ./receipt
@@ -29,9 +30,17 @@ table Refusal | message: LogLine {
 
 // Files are only written whole, after a lock is taken, and the tune goes first. That the lock is
 // still held is only tested.
-claim never uses files except [io.read_stdin, io.make_folders, io.lock, io.save_with, io.save]
-claim before io.save_with(_, _, _) { io.lock returned _ }
-claim before io.save(_, _, _) { io.save_with returned _ }
+claim never uses files except [
+  files.read,
+  io.read_stdin,
+  io.Folder.open_or_create,
+  io.Folder.lock,
+  io.Folder.save_with,
+  io.Folder.save,
+]
+
+claim before io.Folder.save_with { io.Folder.lock returned _ }
+claim before io.Folder.save { io.Folder.save_with returned _ }
 
 fn read_poem(words: [Text]) -> Poem {
   // However long the text is, no more of it is kept than a WAV has time for.
@@ -45,13 +54,13 @@ fn read_poem(words: [Text]) -> Poem {
   poem
 }
 
-fn save_tune(path: Path, poem: Poem, samples: wav.SampleCount) {
+fn save_tune(out: Destination, poem: Poem, samples: wav.SampleCount) {
   proved require samples == poem.beats * sound.beat_samples
 
-  io.save_with(path, add => {
+  out.folder.save_with(out.tune.below, add => {
     add(wav.header(sound.sample_rate, samples))
     sound.play(poem, beat => {
-      if not tasks.yield_now() { fail io.error(path, :canceled) }
+      if not tasks.yield_now() { fail out.folder.error(out.tune.below, :canceled) }
       add(wav.encode(beat))
     })
   })
@@ -60,20 +69,21 @@ fn save_tune(path: Path, poem: Poem, samples: wav.SampleCount) {
 fn save(folder: Path, poem: Poem) {
   proved require poem.beats * sound.beat_samples <= wav.max_samples
 
-  io.make_folders(folder)
-
-  // Runs take turns, so that one's tune doesn't end up beside another's packet.
-  _lock = io.lock("{folder}/")
-  save_tune("{folder}/tune.wav", poem, poem.beats * sound.beat_samples)
+  out = Destination.open(folder)
+  save_tune(out, poem, poem.beats * sound.beat_samples)
 
   // Once the tune is saved, it's too late for Ctrl-C to keep its packet from following.
-  as_cleanup(() => io.save("{folder}/packet.svg", packet.draw(poem)))
+  as_cleanup(() => out.folder.save(out.packet.below, packet.draw(poem)))
+  out.check_unmoved(folder)
 }
 
 fn run(options: Options) {
   // A text that's refused leaves nothing behind, and no receipt is given for unsaved files.
-  claim if fails Refusal(_) { io.make_folders never called and io.save_with never called }
-  claim before Console.print(_) { io.save returned _ }
+  claim if fails Refusal(_) {
+    io.Folder.open_or_create never called and io.Folder.save_with never called
+  }
+
+  claim before Console.print(_) { io.Folder.save returned _ }
 
   poem = read_poem(options.words)
   folder: Path = if options.out is some(out) { out.path() } else { "note" }

@@ -213,8 +213,14 @@ test "a run that's stopped at any point leaves a matching pair of files, and not
   })
 }
 
-// What has the name note once the run's folder has been renamed to kept.
-type Successor = nothing | empty_folder | other_pair | link_to_other_pair | link_to_kept
+// What has the name note once the run's folder has been renamed to kept, and where that leads.
+table Successor      | folder: Str {
+  nothing            | "note"
+  empty_folder       | "note"
+  other_pair         | "note"
+  link_to_other_pair | "spare"
+  link_to_kept       | "kept"
+}
 
 fn move_note(successor: Successor) {
   main_host().edit_disk(disk => {
@@ -235,7 +241,7 @@ fn move_note(successor: Successor) {
 test "whenever its folder is moved, a run splits no pair, and any receipt is true" with scenarios {
   set_time_limit(120s)
   successor = each(Successor.all)
-  operation = each(1..=60)
+  operation = each(1..=100)
   with_tool(() => {
     expect run_command("* -o new").exit_code == 0
     for (folder, pair) in [
@@ -247,9 +253,18 @@ test "whenever its folder is moved, a run splits no pair, and any receipt is tru
       for name in ["tune.wav", "packet.svg"] { write_file("{folder}/{name}", pair) }
     }
 
-    (result, moved) =
-      sim.pause_at_file_operation(operation, 1m, () => run_command("*"), _ => move_note(successor))
-    if operation == 60 { expect moved is none }  // So no operation was left out.
+    (result, before_move) = sim.pause_at_file_operation(
+      operation,
+      1m,
+      () => run_command("*"),
+      _ => {
+        saved = saved_from(["new"])
+        move_note(successor)
+        saved
+      },
+    )
+
+    if operation == 100 { expect before_move is none }  // So no operation was left out.
 
     for out in ["note", "kept", "spare"] {
       saved = saved_from(["old", "other", "new"], out)
@@ -258,7 +273,9 @@ test "whenever its folder is moved, a run splits no pair, and any receipt is tru
 
     expect not file_names().any(name => name.contains("/."))
     if result.exit_code == 0 {
-      expect saved_from(["new"]) == ["new", "new"]
+      // A folder that's moved once it has both files was still the one that got them.
+      named = if before_move is none { "note" } else { successor.folder }
+      expect saved_from(["new"], named) == ["new", "new"] or before_move == ["new", "new"]
     } else {
       expect result.exit_code == 1 and result.stdout == "" and successor is not :link_to_kept
     }
