@@ -1,5 +1,5 @@
 #!/usr/bin/env python3
-"""Presses Ctrl-C while the built program is saving a long tune."""
+"""Presses Ctrl-C while the built program is saving a long tune, and a large packet."""
 import os
 import signal
 import subprocess
@@ -23,3 +23,18 @@ with subprocess.Popen([os.environ["PROGRAM"], "/" + "the bees sleep. " * 2000]) 
 
 assert run.returncode == -signal.SIGINT, run.returncode
 assert saved() == before, saved()
+
+# A million stars make a short tune and a packet of 85 MB. The first press comes as soon as the tune
+# has changed, and the second 0.3 s later.
+subprocess.run([os.environ["PROGRAM"], "old / tree"], check=True, stdout=subprocess.DEVNULL)
+old_size = os.path.getsize("note/tune.wav")
+Path("stars").write_text("a" + "*" * 1_000_000)
+with open("stars") as stars, subprocess.Popen([os.environ["PROGRAM"]], stdin=stars, stdout=subprocess.DEVNULL) as run:
+    while run.poll() is None and os.path.getsize("note/tune.wav") == old_size:
+        time.sleep(0.001)
+    run.send_signal(signal.SIGINT)
+    time.sleep(0.3)
+    run.send_signal(signal.SIGINT)
+
+assert saved().keys() == {"tune.wav", "packet.svg"}, saved()
+assert saved()["tune.wav"] == before["tune.wav"] and saved()["packet.svg"] > 80_000_000, saved()
