@@ -183,34 +183,50 @@ test "a full disk is reported, and leaves the old files" with scenarios {
 
 fn file_names() -> List<Text> { main_host().edit_disk(disk => disk.files.keys().sorted()) }
 
+// Each run is sent `signals`, 0.3 s apart, one `step` of the disk later than the run before, until
+// one gets to its end.
+fn check_stopped_runs(step: Duration, signals: [SignalKind]) {
+  for command in ["a -o old", "t -o new", "a"] { expect run_command(command).exit_code == 0 }
+  names = file_names()
+
+  var delay = step / 2
+  loop {
+    set_disk_fault(:slow(step))
+    process = start_command("t")
+    _ = tasks.sleep(delay)
+    if process.exit_code() is not none { break }
+    for signal in signals {
+      process.signal(signal)
+      _ = tasks.sleep(300ms)
+    }
+
+    expect process.wait_for_exit(10s + step * 10) is some(code) and code != 0
+    set_disk_fault(:ok)
+
+    // A second Ctrl-C can leave hidden files for the next run to remove.
+    if signals.size == 1 { expect file_names() == names }
+    saved = saved_from(["old", "new"])
+    expect saved == ["old", "old"] or saved == ["new", "new"]
+    expect run_command("a").exit_code == 0
+    expect file_names() == names
+    delay += step
+  }
+
+  expect delay > step * 5 and saved_from(["old", "new"]) == ["new", "new"]
+}
+
+// A very slow disk stands in for a very long text.
 test "a run that's stopped at any point leaves a matching pair of files, and nothing else"
     with scenarios {
   set_time_limit(120s)
   signal = each(SignalKind.int, SignalKind.term, SignalKind.hup)
-  with_tool(() => {
-    for command in ["a -o old", "t -o new", "a"] { expect run_command(command).exit_code == 0 }
-    names = file_names()
+  step = each(10ms, 1m)
+  with_tool(() => check_stopped_runs(step, [signal]))
+}
 
-    // Each run is stopped one step of the disk later, until one gets to its end.
-    var delay = 5ms
-    loop {
-      set_disk_fault(:slow(10ms))
-      process = start_command("t")
-      _ = tasks.sleep(delay)
-      if process.exit_code() is not none { break }
-      process.signal(signal)
-      expect process.wait_for_exit(10s) is not none
-      set_disk_fault(:ok)
-
-      expect file_names() == names
-      saved = saved_from(["old", "new"])
-      expect saved == ["old", "old"] or saved == ["new", "new"]
-      expect run_command("a").exit_code == 0
-      delay += 10ms
-    }
-
-    expect delay > 50ms and saved_from(["old", "new"]) == ["new", "new"]
-  })
+test "a second Ctrl-C at any point leaves a matching pair too" with scenarios {
+  set_time_limit(120s)
+  with_tool(() => check_stopped_runs(1s, [:int, :int]))
 }
 
 // What has the name note once the run's folder has been renamed to kept, and where that leads.
