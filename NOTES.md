@@ -22,6 +22,7 @@ None.
 13. A question takes C♯4 over home to F♯4, whichever letter or digit plays it.
 14. A receipt is printed only when that run's tune and packet were saved together in the folder that
     it names. A run never splits its pair between two folders.
+15. One Ctrl-C leaves the old pair or the new pair and nothing else, however long the text.
 
 ## Other rules
 - A verse whose Es all stay at home loses nothing, but gets no stamp.
@@ -62,10 +63,13 @@ None.
 - A text that's blank, isn't UTF-8 or is too long for a WAV (about 13 hours for the whole poem, or
   80,000 characters) is refused with exit code 2, and nothing is saved. A file error gives exit
   code 1. Marks that take no time have no limit.
-- Ctrl-C leaves the old pair of files or the new pair, and nothing else. A run that's killed outright
-  can leave a hidden part of a file, which the next save in that folder removes.
-- A run replaces the folder's tune.wav, and then its packet.svg. Each is saved whole or not at all,
-  and runs that share a folder take turns. One that fails between the two leaves the new tune
-  beside the old packet, and gives no receipt.
-- A run whose folder is moved or replaced after it was opened fails with exit code 1.
+- Once a run begins to replace the files, no Ctrl-C stops it before both are in place. It still ends
+  by the signal. SIGTERM and SIGHUP act as one Ctrl-C does.
+- A second Ctrl-C, or a run that's killed outright, can leave hidden parts of the files, which the
+  next save in that folder removes.
+- A run writes both files in full, and then replaces the folder's tune.wav, and then its packet.svg.
+  Runs that share a folder take turns. One that can't write either file leaves the old pair. One
+  that fails between the two replacements leaves the new tune beside the old packet, and no receipt.
+- A run whose folder is moved or replaced after it was opened fails with exit code 1. The moved
+  folder keeps its old pair, unless the run was just replacing them, and then it gets both new files.
 - The folder may be a link. So may either file, to any place inside the folder, and it stays one.

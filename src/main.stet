@@ -1,11 +1,12 @@
 // The command: it reads a sentence or a poem, saves its tune and its packet, and prints a receipt.
 import cli
+import file_changes { PendingFile }
 import io
 import sockets
 import system
-import tasks
-import ./destination { Destination }
+import unix { SignalKind }
 import ./packet
+import ./pair
 import ./poem { Poem }
 import ./receipt
 import ./sound
@@ -28,19 +29,24 @@ table Refusal | message: LogLine {
   too_long    | "the tune would be too long for a WAV file, which holds about 13 hours"
 }
 
-// Files are only written whole, after a lock is taken, and the tune goes first. That the lock is
-// still held is only tested.
+// Files are only written as drafts, after a lock is taken. That the lock is still held is only
+// tested.
 claim never uses files except [
   files.read,
   io.read_stdin,
   io.Folder.open_or_create,
   io.Folder.lock,
-  io.Folder.save_with,
-  io.Folder.save,
+  file_changes.with_uncommitted_file_in,
+  system.OpenFile.write_at,
+  system.OpenFile.sync,
+  pair.replace_both,
 ]
 
-claim before io.Folder.save_with { io.Folder.lock returned _ }
-claim before io.Folder.save { io.Folder.save_with returned _ }
+claim before file_changes.with_uncommitted_file_in { io.Folder.lock returned _ }
+
+// Once a file has been replaced, there's nothing left to draw or write, however long the text is.
+claim before packet.draw { PendingFile.commit never called }
+claim before system.OpenFile.write_at { PendingFile.commit never called }
 
 fn read_poem(words: [Text]) -> Poem {
   // However long the text is, no more of it is kept than a WAV has time for.
@@ -54,62 +60,63 @@ fn read_poem(words: [Text]) -> Poem {
   poem
 }
 
-fn save_tune(out: Destination, poem: Poem, samples: wav.SampleCount) {
-  proved require samples == poem.beats * sound.beat_samples
+// Writing each beat by itself makes a long tune about a seventh slower.
+const batch_bytes = 256 * 1024
 
-  out.folder.save_with(out.tune.below, add => {
-    add(wav.header(sound.sample_rate, samples))
-    sound.play(poem, beat => {
-      if not tasks.yield_now() { fail out.folder.error(out.tune.below, :canceled) }
-      add(wav.encode(beat))
-    })
+fn write_tune(header: [u8], poem: Poem, add: fn([u8]) fails io.Error) {
+  var batch = copy header
+  sound.play(poem, beat => {
+    batch.append(wav.encode(beat))
+    if batch.size >= batch_bytes {
+      add(batch)
+      batch.clear()
+    }
   })
+
+  add(batch)
 }
 
-fn save(folder: Path, poem: Poem) {
-  proved require poem.beats * sound.beat_samples <= wav.max_samples
+// Returns any signal that came too late to stop the save.
+fn save(folder: Path, poem: Poem, samples: wav.SampleCount) -> SignalKind? {
+  proved require samples == poem.beats * sound.beat_samples
 
-  out = Destination.open(folder)
-  save_tune(out, poem, poem.beats * sound.beat_samples)
+  // Until there's something on the disk to remove, a signal may end the program at once.
+  picture = packet.draw(poem)
+  header = wav.header(sound.sample_rate, samples)
 
-  // Once the tune is saved, it's too late for Ctrl-C to keep its packet from following.
-  as_cleanup(() => out.folder.save(out.packet.below, packet.draw(poem)))
-  out.check_unmoved(folder)
+  // From here it cancels the save. That has no deadline, since a large file is slow to sync.
+  (_, received) = sockets.until_signal([:int, :term, :hup], forever, () => {
+    pair.save(folder, picture, add => write_tune(header, poem, add))
+  })
+
+  received
 }
 
 fn run(options: Options) {
   // A text that's refused leaves nothing behind, and no receipt is given for unsaved files.
   claim if fails Refusal(_) {
-    io.Folder.open_or_create never called and io.Folder.save_with never called
+    io.Folder.open_or_create never called and file_changes.with_uncommitted_file_in never called
   }
 
-  claim before Console.print(_) { io.Folder.save returned _ }
+  claim before Console.print(_) { pair.replace_both returned _ and pair.save returned _ }
 
   poem = read_poem(options.words)
   folder: Path = if options.out is some(out) { out.path() } else { "note" }
-  save(folder, poem)
+  late_signal = save(folder, poem, poem.beats * sound.beat_samples)
   Console.print(receipt.text(poem))
   Console.print("Saved tune.wav and packet.svg in {options.out?.text() else "note"}")
+  if late_signal is some(signal) { Signals.exit_with_signal(signal) }
 }
 
-fn run_and_report(options: Options) -> u8 {
+fn main() -> u8 {
+  options = cli.read<Options>("confiscated-note") catch e { return cli.report(e) }
   run(options) catch e {
     return match e {
       Refusal(refusal) => io.report(2, "confiscated-note: {refusal.message}")
-      io.Error { reason: :canceled, .. } => 1  // Only a signal cancels, and main then ends by it.
+      io.Error { reason: :canceled, .. } => 1  // Only a signal cancels, and the program ends by it.
       io.Error(error) => io.report(1, "confiscated-note: {error}")
     }
   }
 
   0
-}
-
-fn main() -> u8 {
-  options = cli.read<Options>("confiscated-note") catch e { return cli.report(e) }
-
-  // A signal cancels the run, so that a tune that's partly written is removed.
-  (exit_code, received) =
-    sockets.until_signal([:int, :term, :hup], 5s, () => run_and_report(options))
-  if received is some(signal) { Signals.exit_with_signal(signal) }
-  exit_code
 }

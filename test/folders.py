@@ -38,6 +38,7 @@ def check_link(out, name, target, is_there):
 def check_move(replace_note):
     """Renames note while a long tune is being written there, and then calls `replace_note`."""
     play("old / tree")
+    old = files("note")
     with subprocess.Popen([PROGRAM, "the bees / sleep. " * 800], stdout=subprocess.PIPE, stderr=subprocess.PIPE) as run:
         while run.poll() is None and len(os.listdir("note")) == 2:
             time.sleep(0.01)
@@ -53,9 +54,7 @@ def check_move(replace_note):
     assert (run.returncode, receipt) == (1, b""), (run.returncode, receipt[-40:])
     assert message.startswith(b'confiscated-note: "note'), message
     assert files("note") == replaced
-    assert sorted(os.listdir("kept")) == sorted(NAMES)
-    has_long_tune = Path("kept/tune.wav").stat().st_size > 100_000_000
-    assert has_long_tune == ("3,997 bells" in Path("kept/packet.svg").read_text())
+    assert files("kept") == old
     shutil.rmtree("kept")
 
 
