@@ -70,3 +70,14 @@ for name in NAMES:
         for out in ["bed", "linked"]:
             check_link(out, name, target, is_there=True)
             check_link(out, name, target, is_there=False)
+
+# One file can't hold both the tune and the packet.
+for links in [{"tune.wav": "packet.svg"}, {"packet.svg": "tune.wav"}, dict.fromkeys(NAMES, "both")]:
+    os.mkdir("bed")
+    for name, target in links.items():
+        Path("bed", target).write_text("old")
+        Path("bed", name).symlink_to(target)
+    run = subprocess.run([PROGRAM, "a", "-o", "bed"], capture_output=True)
+    assert (run.returncode, run.stdout) == (1, b""), (links, run)
+    assert set(files("bed").values()) == {b"old"}
+    shutil.rmtree("bed")
