@@ -73,3 +73,4 @@ None.
 - A run whose folder is moved or replaced after it was opened fails with exit code 1. The moved
   folder keeps its old pair, unless the run was just replacing them, and then it gets both new files.
 - The folder may be a link. So may either file, to any place inside the folder, and it stays one.
+  If both names lead to one file, the run fails with exit code 1 and saves nothing.

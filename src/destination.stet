@@ -51,6 +51,9 @@ pub fn Destination.open(path: Path) -> Destination {
   lock = folder.lock()
   tune = Slot.find(folder, path, "tune.wav", "{path}/tune.wav")
   packet = Slot.find(folder, path, "packet.svg", "{path}/packet.svg")
+
+  // If links lead both names to one file, the packet would overwrite the tune.
+  if packet == tune { fail folder.error("packet.svg", :invalid) }
   Destination { folder, tune, packet, _lock: lock }
 }
 
