@@ -78,6 +78,65 @@ test "an argument can hold verses" with scenarios {
   })
 }
 
+test "pasted line breaks end lines and verses, in an argument too" with scenarios {
+  with_tool(() => {
+    expect run_command("", input: "the / bee\u{2029}\u{2029}the bee\n") == CommandResult {
+      stdout: """
+        Verse 1, at 0:00.0
+        First round:  the / b__
+        Second round: the / b❀❀
+        Contents: 2 bells. Lifted at the border. They come up as bells the second time round.
+
+        Verse 2, at 0:09.8
+        First round:  the bee
+        Second round: the bee
+        Contents: 0 bells. This sentence never left home. A slash would put up a border post.
+
+        In all: 2 verses, 2 bells.
+        Saved tune.wav and packet.svg in note
+
+        """,
+    }
+
+    expect run_command("'we / were\u{b}here\u{b}\u{b}free'") == CommandResult {
+      stdout: """
+        Verse 1, at 0:00.0
+        First round:  we / w_r_
+                      h_r_
+        Second round: we / w❀r❀
+                      h❀r❀
+        Contents: 4 bells. Lifted at the border. They come up as bells the second time round.
+
+        Verse 2, at 0:13.4
+        First round:  free
+        Second round: free
+        Contents: 0 bells. This sentence never left home. A slash would put up a border post.
+
+        In all: 2 verses, 4 bells.
+        Saved tune.wav and packet.svg in note
+
+        """,
+    }
+
+    expect run_command("", input: "who\u{2028}? a / bee\u{85}sleeps\u{c}here\r\nnow\n")
+      == CommandResult {
+        stdout: """
+          First round:  who
+                        ? a / b__
+                        sl__ps h_r_
+                        now
+          Second round: who
+                        ? a / b❀❀
+                        sl❀❀ps h❀r❀
+                        now
+          Contents: 6 bells. Lifted at the border. They come up as bells the second time round.
+          Saved tune.wav and packet.svg in note
+
+          """,
+      }
+  })
+}
+
 test "blank lines around a sentence change nothing" with scenarios {
   with_tool(() => {
     expect run_command("/ me -o alone").exit_code == 0
