@@ -5,18 +5,23 @@ fn what_is_left(text: Str) -> List<List<Text>> {
   }))
 }
 
-test "a line ends at LF, CR LF or CR" {
-  end = each("\n", "\r\n", "\r")
+test "a line ends at LF, CR LF, CR, a vertical tab or one of Unicode's line breaks" {
+  end = each("\n", "\r\n", "\r", "\u{b}", "\u{85}", "\u{2028}", "\u{2029}")
   expect what_is_left("a{end}b{end}{end}c{end}") == [["a", "b"], ["c"]]
 }
 
 test "only a CR and then an LF make one line ending" {
   expect what_is_left(each("a\n\rb", "a\r\r\nb", "a\r\n\nb", "a\r \nb")) == [["a"], ["b"]]
+  expect what_is_left(each("a\r\u{85}b", "a\r\u{2028}b", "a\u{2028}\nb")) == [["a"], ["b"]]
 }
 
 test "any other white space is a space" {
-  space = each("\t", "\u{b}", "\u{c}", "\u{85}", "\u{a0}", "\u{2028}", "\u{2029}")
-  expect what_is_left("a{space}b{space}{space}c") == [["a b  c"]]
+  for code in 0..0x1_0000 {
+    space = Char.of(u32(code)) else continue
+    if space.is_space() and code is not 0xa | 0xb | 0xd | 0x85 | 0x2028 | 0x2029 {
+      expect (code, what_is_left("a{space}b{space}{space}c")) == (code, [["a b  c"]])
+    }
+  }
 }
 
 test "each line is trimmed, and blank lines at the ends are left out" {
@@ -42,22 +47,32 @@ test "strings ring over a line break as they do over a comma" {
 }
 
 // Few pieces, so that line endings often meet.
-table Piece | text: Str {
-  e         | "e"
-  post      | "/"
-  note      | "t"
-  star      | "*"
-  space     | "\t"
-  unseen    | "\u{200b}"
-  lf        | "\n"
-  cr        | "\r"
+table Piece           | text: Str {
+  e                   | "e"
+  post                | "/"
+  note                | "t"
+  star                | "*"
+  space               | "\t"
+  unseen              | "\u{200b}"
+  lf                  | "\n"
+  cr                  | "\r"
+  vertical_tab        | "\u{b}"
+  form_feed           | "\u{c}"
+  next_line           | "\u{85}"
+  line_separator      | "\u{2028}"
+  paragraph_separator | "\u{2029}"
 }
 
 // A plain reader, which gives the lines of each verse.
 fn plain_verses(text: Str) -> List<List<Text>> {
   var verses: List<List<Text>> = [[]]
-  for line in text.replace("\r\n", "\n").replace("\r", "\n").split('\n') {
-    seen = line.replace("\u{200b}", "").replace("\t", " ")
+  var with_lfs: Text = text
+  for end in ["\r\n", "\r", "\u{b}", "\u{85}", "\u{2028}", "\u{2029}"] {
+    with_lfs = with_lfs.replace(end, "\n")
+  }
+
+  for line in with_lfs.split('\n') {
+    seen = line.replace("\u{200b}", "").replace("\t", " ").replace("\u{c}", " ")
     if seen.is_blank() { verses.push([]) } else { verses[verses.size - 1].push(seen.trim()) }
   }
 
