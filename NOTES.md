@@ -45,8 +45,9 @@ None.
   time and raise nothing, and ⁉ is read as !.
 - A verse in which any note rose lists them just before its contents, in order and each as it's
   written, as in "Rising: y to C♯4, O to B4". The list is one line, however long.
-- A line ends at LF, CR LF or CR, in standard input or in an argument. Other white space is a space.
-  White space at a line's ends and invisible characters are left out.
+- A line ends at LF, CR, a vertical tab, U+0085, U+2028 or U+2029, in standard input or in an
+  argument. CR LF is one ending, and any other two are two. Other white space, such as a form feed,
+  is a space. White space at a line's ends and invisible characters are left out.
 - One or more blank lines end a verse, and those at the start or end are left out. A line of marks
   that take no time, such as `***`, isn't blank.
 - The receipt gives each verse as it would be alone, with its later lines indented by 14 spaces.

@@ -1,6 +1,7 @@
 // The poem: its verses, one after another. Each has a score of its own, so it begins at home and
 // sounds the same wherever it stands. A sentence is a poem of one line.
 import system
+import unicode
 import ./notation { Mark, TooLong }
 import ./score { Place, Score }
 import ./tune
@@ -27,32 +28,52 @@ fn Poem.add_verse(edit self, marks: [Mark]) {
   @beats += tune.total_beats(score)
 }
 
+fn ends_line(c: Char) -> Bool {
+  c is '\n' | '\r' | '\u{b}' | '\u{85}' | '\u{2028}' | '\u{2029}'
+}
+
+// A text's lines, one at a time and without their endings. `rest` is none after the last.
+type Lines { rest: Str? }
+
+fn Lines.of(text: Str) -> Lines { Lines { rest: text } }
+
+Lines is Iterator {
+  fn next(edit self) -> Str? {
+    rest = try @rest
+    for (at, c) in unicode.char_indices(rest) {
+      if not ends_line(c) { continue }
+      ending_size = if rest[at..].starts_with("\r\n") { 2 } else { c.utf8_size() }
+      @rest = rest[at + ending_size..]
+      return rest[..at]
+    }
+
+    @rest = none
+    rest
+  }
+}
+
 // Fails at the first line that takes the whole sound past `max_beats`, so a huge text is cheap to
 // refuse. That's also why the lines aren't listed first.
 pub fn Poem.read(text: Str, max_beats: Size = system.no_limit) -> Poem {
   claim if succeeds { result.beats <= max_beats }
 
   var poem = Poem {}, verse = List<Mark>(), verse_beats = 0
-  for up_to_lf in text.split('\n') {
+  for line in Lines.of(text) {
     invariant verse_beats == verse.sum(mark => mark.sign.beats())
     invariant poem.beats + (if verse.is_empty() { 0 } else { 2 * verse_beats + 21 }) <= max_beats
 
-    for line in up_to_lf.trim_suffix("\r").split('\r') {
-      invariant verse_beats == verse.sum(mark => mark.sign.beats())
-
-      marks = notation.read(line, max_beats)
-      if marks.is_empty() {
-        poem.add_verse(verse)
-        verse.clear()
-        verse_beats = 0
-        continue
-      }
-
-      added = if verse.is_empty() { marks } else { [notation.line_break] + marks }
-      verse_beats += added.sum(mark => mark.sign.beats())
-      if poem.beats + tune.beats_to_play(verse_beats) > max_beats { fail TooLong {} }
-      verse.append(added)
+    marks = notation.read(line, max_beats)
+    if marks.is_empty() {
+      poem.add_verse(verse)
+      verse.clear()
+      verse_beats = 0
+      continue
     }
+
+    added = if verse.is_empty() { marks } else { [notation.line_break] + marks }
+    verse_beats += added.sum(mark => mark.sign.beats())
+    if poem.beats + tune.beats_to_play(verse_beats) > max_beats { fail TooLong {} }
+    verse.append(added)
   }
 
   poem.add_verse(verse)
