@@ -137,6 +137,58 @@ test "pasted line breaks end lines and verses, in an argument too" with scenario
   })
 }
 
+test "fancy letters rise like plain ones, and are shown as they're written" with scenarios {
+  with_tool(() => {
+    expect run_command("'🅣🅗🅔 🅒🅐🅣? / 🆃🅷🅴 🅳🅾🅶?'") == CommandResult {
+      stdout: """
+        First round:  🅣🅗🅔 🅒🅐🅣? / 🆃🅷_ 🅳🅾🅶?
+        Second round: 🅣🅗🅔 🅒🅐🅣? / 🆃🅷❀ 🅳🅾🅶?
+        Rising: 🅣 to C♯5, 🅶 to C♯4
+        Contents: 1 bell. Lifted at the border. They come up as bells the second time round.
+        Saved tune.wav and packet.svg in note
+
+        """,
+    }
+
+    expect run_command("", input: "⒤⒮ ⒤⒯ ⒰⒮? 🄦🄗🄞?\n\nᴛʜᴇ / ʀᴇᴅ ᴄᴀᴛ?\n") == CommandResult {
+      stdout: """
+        Verse 1, at 0:00.0
+        First round:  ⒤⒮ ⒤⒯ ⒰⒮? 🄦🄗🄞?
+        Second round: ⒤⒮ ⒤⒯ ⒰⒮? 🄦🄗🄞?
+        Rising: ⒮ to F♯4, 🄞 to B4
+        Contents: 0 bells. Not one E. The guards wave it through.
+        Stamp: Nothing to declare
+
+        Verse 2, at 0:13.8
+        First round:  ᴛʜᴇ / ʀ_ᴅ ᴄᴀᴛ?
+        Second round: ᴛʜᴇ / ʀ❀ᴅ ᴄᴀᴛ?
+        Rising: ᴛ to C♯5
+        Contents: 1 bell. Lifted at the border. They come up as bells the second time round.
+
+        In all: 2 verses, 1 bell.
+        Saved tune.wav and packet.svg in note
+
+        """,
+    }
+  })
+}
+
+test "a flag is silent, and holds no E" with scenarios {
+  with_tool(() => {
+    expect run_command("'off / to 🇪🇸?'") == CommandResult {
+      stdout: """
+        First round:  off / to 🇪🇸?
+        Second round: off / to 🇪🇸?
+        Rising: o to B4
+        Contents: 0 bells. Not one E. The guards wave it through.
+        Stamp: Nothing to declare
+        Saved tune.wav and packet.svg in note
+
+        """,
+    }
+  })
+}
+
 test "blank lines around a sentence change nothing" with scenarios {
   with_tool(() => {
     expect run_command("/ me -o alone").exit_code == 0
