@@ -119,6 +119,19 @@ test "a stroke through a letter doesn't change a tune" {
   expect signs("søn đi") == signs("son di")
 }
 
+test "each fancy alphabet has the plain one's tune" {
+  first = each('Ⓐ', 'ⓐ', '🄰', '🅐', '🅰', '⒜', '🄐')
+  for at in 0..26 {
+    fancy = Char.of(u32(Int(first) + at)) else panic("an alphabet has no gaps")
+    expect (fancy, signs("{fancy}{fancy}\u{fe0f}"))
+      == (fancy, signs("{Char(u8(97 + at))}".repeat(2)))
+  }
+}
+
+test "small capitals have the plain letters' tune" {
+  expect signs("ᴀʙᴄᴅᴇꜰɢʜɪᴊᴋʟᴍɴᴏᴘꞯʀꜱᴛᴜᴠᴡʏᴢ") == signs("abcdefghijklmnopqrstuvwyz")
+}
+
 test "a word in capitals has the same tune, even where two small letters share a capital" {
   expect signs("οδος") == signs("ΟΔΟΣ")
   expect signs("kırmızı") == signs("KIRMIZI")

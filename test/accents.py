@@ -1,5 +1,5 @@
 #!/usr/bin/env python3
-"""Plays every accented Latin letter on the built program. Unicode's names say which they are."""
+"""Plays every accented or fancy Latin letter on the built program. Unicode's names say which they are."""
 import os
 import re
 import string
@@ -27,6 +27,20 @@ for letter in string.ascii_uppercase:
     if play(accented) != play(letter * len(accented)):
         wrong += [char for char in accented if play(char) != play(letter)]
 assert not wrong, f"{len(wrong)} letters don't sound like their plain ones: {''.join(wrong)}"
+
+# A fancy letter has its plain one's sound and sprout, in a question too, and is sown as it's written.
+FANCY = "((NEGATIVE )?(CIRCLED|SQUARED)|PARENTHESIZED|FULLWIDTH) LATIN (SMALL|CAPITAL) LETTER|LATIN LETTER SMALL CAPITAL"
+for letter in string.ascii_uppercase:
+    fancy = named(f"({FANCY}) {letter}")
+    assert len(fancy) >= 9
+    text = "".join(f"{char}{char}?" for char in fancy)
+    to_plain = str.maketrans(fancy, letter * len(fancy))
+    tune, packet = play(text), Path("note/packet.svg").read_text()
+    assert tune == play(text.translate(to_plain)), fancy
+    assert packet.translate(to_plain) == Path("note/packet.svg").read_text(), fancy
+    assert all(packet.count(f">{char}</text>") == 2 for char in fancy), fancy
+
+assert play(named("REGIONAL INDICATOR SYMBOL LETTER .")) == play("'")
 
 # An accent by itself is sown, but not played. Those that combine are part of the letter before them.
 accents = named(".*(ACCENT|MACRON|CARON|BREVE|DIAERESIS|TILDE|CEDILLA|OGONEK|YPOGEGRAMMENI)")
