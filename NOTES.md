@@ -1,7 +1,9 @@
 # Notes
 
 ## Open questions
-None.
+- **Should Ɪ and Ʀ play as i and r?** Unicode makes them the capitals of the small capitals ɪ and ʀ,
+  which do. But other texts have to sound as they did, so these two keep notes of their own, and
+  are the only letters whose case makes a difference. Raised small capitals, such as ᶦ, keep theirs too.
 
 ## Rules that must always hold
 1. Only E plays the home note. No other letter does, in any octave.
@@ -36,6 +38,8 @@ None.
   "/ cœur" earns the stamp, while "/ coeur" rings a bell.
 - A stroke or a hook counts as an accent, so ł is l and ø is o. An accent by itself takes no time.
   ß is one short note of its own, and isn't read as ss.
+- Each of 🅐–🅩, 🅰–🆉, ⒜–⒵, 🄐–🄩 and the small capitals from ᴀ to ᴢ has its plain letter's note, length,
+  rise and sprout, and is shown as it's written. Flags, such as 🇪🇸, are silent and hold no E.
 - 、 is a comma, and 。 is a full stop.
 - A character that stands for several, such as ﬁ, ™ or …, is read as the first of them.
 - The nearest letter or digit before a question mark on its line rises one step in both rounds,

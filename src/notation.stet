@@ -137,8 +137,24 @@ fn sign_of(plain: Char, kind: Kind) -> Sign {
 // A few signs, such as the Arabic number sign, join the character after them in one glyph.
 fn is_prefix(c: Char) -> Bool { unicode.grapheme_count("{c}e") == 1 }
 
-// The Latin Es that don't decompose to a plain e, and then any accents.
-const unusual_es = "ɇᴇᶒⱸꬲꬳꬴ⒠🄔🅔🅴"
+// The alphabets whose letters don't decompose to plain ones, each from a to z. Unicode has no small
+// capital X.
+const fancy_alphabets: List<Text> = [
+  "🅐🅑🅒🅓🅔🅕🅖🅗🅘🅙🅚🅛🅜🅝🅞🅟🅠🅡🅢🅣🅤🅥🅦🅧🅨🅩", "🅰🅱🅲🅳🅴🅵🅶🅷🅸🅹🅺🅻🅼🅽🅾🅿🆀🆁🆂🆃🆄🆅🆆🆇🆈🆉", "⒜⒝⒞⒟⒠⒡⒢⒣⒤⒥⒦⒧⒨⒩⒪⒫⒬⒭⒮⒯⒰⒱⒲⒳⒴⒵",
+  "🄐🄑🄒🄓🄔🄕🄖🄗🄘🄙🄚🄛🄜🄝🄞🄟🄠🄡🄢🄣🄤🄥🄦🄧🄨🄩", "ᴀʙᴄᴅᴇꜰɢʜɪᴊᴋʟᴍɴᴏᴘꞯʀꜱᴛᴜᴠᴡxʏᴢ",
+]
+
+const fancy_letters: List<Char> = fancy_alphabets.join("").char_list()
+
+// Returns none unless `fancy` is in one of those alphabets.
+fn plain_letter_of(fancy: Char) -> Char? {
+  if fancy.utf8_size() == 1 { return none }  // This spares most text the search.
+  at = try fancy_letters.find(fancy)
+  Char(u8('a' + at % 26))
+}
+
+// The other Latin Es that don't decompose to a plain e, and then any accents.
+const unusual_es = "ɇᶒⱸꬲꬳꬴ"
 
 // Unicode doesn't decompose a letter with a stroke, a hook or a tail. Each word here is a plain
 // letter, and then its forms that have one.
@@ -162,6 +178,7 @@ fn without_case(c: Char) -> Char {
 // glyph less its invisible characters. Returns none if that leaves nothing.
 fn plain_char(visible: [Char]) -> Char? {
   base = visible.first_where(c => not is_prefix(c)) else try visible.first()
+  if plain_letter_of(base) is some(letter) { return letter }
   if unusual_es.chars.has(unicode.lower_char(base)) { return 'e' }
 
   // Decomposing puts the plain letter first, so É can't slip past the guards in its hat.

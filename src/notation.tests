@@ -132,6 +132,10 @@ test "small capitals have the plain letters' tune" {
   expect signs("ᴀʙᴄᴅᴇꜰɢʜɪᴊᴋʟᴍɴᴏᴘꞯʀꜱᴛᴜᴠᴡʏᴢ") == signs("abcdefghijklmnopqrstuvwyz")
 }
 
+test "a letter that's only related to a small capital keeps a note of its own" {
+  expect signs("ꞮƦᶦᶰ") == [:note(:b3, 1), :note(:b4, 1), :note(:b3, 1), :note(:b4, 1)]
+}
+
 test "a word in capitals has the same tune, even where two small letters share a capital" {
   expect signs("οδος") == signs("ΟΔΟΣ")
   expect signs("kırmızı") == signs("KIRMIZI")
@@ -143,6 +147,7 @@ test "every letter sounds like its capital, and like its small letter" {
   for code in 0..0x2_0000 {
     letter = Char.of(u32(code)) else continue
     if not unicode.is_letter(letter) { continue }
+    if letter is 'ɪ' | 'Ɪ' | 'ʀ' | 'Ʀ' { continue }  // See the open question in NOTES.md.
     for other in [unicode.upper_char(letter), unicode.lower_char(letter)] {
       if other != letter {
         expect (letter, signs("{letter}")) == (letter, signs("{other}"))

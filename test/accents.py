@@ -31,7 +31,7 @@ assert not wrong, f"{len(wrong)} letters don't sound like their plain ones: {''.
 # A fancy letter has its plain one's sound and sprout, in a question too, and is sown as it's written.
 FANCY = "((NEGATIVE )?(CIRCLED|SQUARED)|PARENTHESIZED|FULLWIDTH) LATIN (SMALL|CAPITAL) LETTER|LATIN LETTER SMALL CAPITAL"
 for letter in string.ascii_uppercase:
-    fancy = named(f"({FANCY}) {letter}")
+    fancy = named(f"({FANCY}) {letter}").replace("🆥", "")  # That's a broadcasting sign, and in no alphabet.
     assert len(fancy) >= 9
     text = "".join(f"{char}{char}?" for char in fancy)
     to_plain = str.maketrans(fancy, letter * len(fancy))
