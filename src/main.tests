@@ -189,6 +189,40 @@ test "a flag is silent, and holds no E" with scenarios {
   })
 }
 
+test "a question rises on the letter before an apostrophe" with scenarios {
+  with_tool(() => {
+    expect run_command("'are you cominʼ?'") == CommandResult {
+      stdout: """
+        First round:  are you cominʼ?
+        Second round: are you cominʼ?
+        Rising: n to G♯4
+        Contents: 0 bells. This sentence never left home. A slash would put up a border post.
+        Saved tune.wav and packet.svg in note
+
+        """,
+    }
+
+    expect run_command("", input: "donʼt go\n\nis it / meʼ?\n") == CommandResult {
+      stdout: """
+        Verse 1, at 0:00.0
+        First round:  donʼt go
+        Second round: donʼt go
+        Contents: 0 bells. Not one E. The guards wave it through.
+        Stamp: Nothing to declare
+
+        Verse 2, at 0:07.8
+        First round:  is it / m_ʼ?
+        Second round: is it / m❀ʼ?
+        Contents: 1 bell. Lifted at the border. They come up as bells the second time round.
+
+        In all: 2 verses, 1 bell.
+        Saved tune.wav and packet.svg in note
+
+        """,
+    }
+  })
+}
+
 test "blank lines around a sentence change nothing" with scenarios {
   with_tool(() => {
     expect run_command("/ me -o alone").exit_code == 0
