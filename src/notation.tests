@@ -88,6 +88,18 @@ test "an accent by itself takes no time, like the apostrophe that it's often typ
   expect signs("a \u{301}b") == signs("a b")
 }
 
+test "every apostrophe is sown and takes no time, whatever it follows" {
+  apostrophe = each("'", "’", "‘", "\u{2bc}", "\u{ff07}", "\u{55a}", "`", "´")
+  before = each("", "n", "e", "7", "/", "?", "a ", "ж")
+  expect read(before + apostrophe) == read("{before}'").map(mark => {
+    if mark.glyph == "'" { Mark { glyph: apostrophe, sign: :rest(0) } } else { mark }
+  })
+}
+
+test "a letter that's written with an apostrophe still plays" {
+  expect signs("ŉ") == [:note(:b4, 1)]
+}
+
 test "a circumflex or a caron by itself isn't played" { expect signs("ˆˇ") == signs("^^") }
 
 test "a character that stands for several is read as the first" {

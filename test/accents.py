@@ -49,3 +49,4 @@ assert len(lone) > 20
 silence = play("'")
 wrong = [names[char] for char in lone if play(char) != silence]
 assert not wrong, wrong
+assert play("don\u02bct") == play("don't")
