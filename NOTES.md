@@ -40,6 +40,7 @@
   ß is one short note of its own, and isn't read as ss.
 - Each of 🅐–🅩, 🅰–🆉, ⒜–⒵, 🄐–🄩 and the small capitals from ᴀ to ᴢ has its plain letter's note, length,
   rise and sprout, and is shown as it's written. Flags, such as 🇪🇸, are silent and hold no E.
+- The apostrophe ʼ (U+02BC) is sown and takes no time, like ' and ’.
 - 、 is a comma, and 。 is a full stop.
 - A character that stands for several, such as ﬁ, ™ or …, is read as the first of them.
 - The nearest letter or digit before a question mark on its line rises one step in both rounds,

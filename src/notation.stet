@@ -181,6 +181,10 @@ fn plain_char(visible: [Char]) -> Char? {
   if plain_letter_of(base) is some(letter) { return letter }
   if unusual_es.chars.has(unicode.lower_char(base)) { return 'e' }
 
+  // Unicode calls this apostrophe a letter. It's looked for before decomposing, so that ŉ still
+  // plays.
+  if base == '\u{2bc}' { return '\'' }
+
   // Decomposing puts the plain letter first, so É can't slip past the guards in its hat.
   plain = try unicode.nfkd("{base}").chars.first()
 
