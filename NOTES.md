@@ -3,7 +3,8 @@
 ## Open questions
 - **Should Ɪ and Ʀ play as i and r?** Unicode makes them the capitals of the small capitals ɪ and ʀ,
   which do. But other texts have to sound as they did, so these two keep notes of their own, and
-  are the only letters whose case makes a difference. Raised small capitals, such as ᶦ, keep theirs too.
+  are the only letters whose case makes a difference. Raised small capitals, such as ᶦ, keep
+  theirs too.
 
 ## Rules that must always hold
 1. Only E plays the home note. No other letter does, in any octave.
@@ -77,6 +78,6 @@
   Runs that share a folder take turns. One that can't write either file leaves the old pair. One
   that fails between the two replacements leaves the new tune beside the old packet, and no receipt.
 - A run whose folder is moved or replaced after it was opened fails with exit code 1. The moved
-  folder keeps its old pair, unless the run was just replacing them, and then it gets both new files.
+  folder keeps its old pair, unless the run was just replacing it, and then it gets the new pair.
 - The folder may be a link. So may either file, to any place inside the folder, and it stays one.
   If both names lead to one file, the run fails with exit code 1 and saves nothing.

@@ -168,6 +168,10 @@ test "every letter sounds like its capital, and like its small letter" {
   }
 }
 
+test "a Cyrillic E is no E" {
+  expect signs("\u{435}\u{415}").all(sign => sign is :note(..))
+}
+
 test "digits and other alphabets play, but never at home" {
   for sign in signs("1984даεж日本æß") { expect sign is :note(pitch, 1) and pitch != :home }
 }
