@@ -43,6 +43,13 @@ fn replace_both(tune: PendingFile, packet: PendingFile) {
   packet.commit()
 }
 
+// Whether the program was started with Ctrl-C ignored, as a script's background job is.
+fn ignores_ctrl_c() -> Bool {
+  :held(level, caught) = Signals.catch([:int], mutes: true, ms: 0) else return false
+  _ = Signals.release(level, failed: false)
+  caught.is_empty()
+}
+
 // Runs `work` to its end, however often Ctrl-C is pressed. A press still ends the program
 // afterward.
 fn uninterrupted(work: fn() fails io.Error) {
@@ -51,7 +58,7 @@ fn uninterrupted(work: fn() fails io.Error) {
     presses.next(wait: 0s) is not none
   }))
 
-  if was_pressed { Signals.exit_with_signal(:int) }
+  if was_pressed and not ignores_ctrl_c() { Signals.exit_with_signal(:int) }
 }
 
 // `write_tune` passes on the tune a piece at a time. Fails if the folder is moved meanwhile.

@@ -38,3 +38,12 @@ with open("stars") as stars, subprocess.Popen([os.environ["PROGRAM"]], stdin=sta
 
 assert saved().keys() == {"tune.wav", "packet.svg"}, saved()
 assert saved()["tune.wav"] == before["tune.wav"] and saved()["packet.svg"] > 80_000_000, saved()
+
+# A run that does inherit an ignored Ctrl-C ignores it from start to end.
+signal.signal(signal.SIGINT, signal.SIG_IGN)
+with subprocess.Popen([os.environ["PROGRAM"], "a"], stdout=subprocess.DEVNULL) as run:
+    while run.poll() is None:
+        run.send_signal(signal.SIGINT)
+        time.sleep(0.0005)
+
+assert run.returncode == 0 and saved() == before, (run.returncode, saved())
