@@ -35,31 +35,46 @@ def check_link(out, name, target, is_there):
     shutil.rmtree("bed")
 
 
-def check_move(replace_note):
-    """Renames note while a long tune is being written there, and then calls `replace_note`."""
-    play("old / tree")
-    old = files("note")
+def check_run_fails_after(move):
+    """Calls `move` while a long tune is being written below note, and returns its result."""
     with subprocess.Popen([PROGRAM, "the bees / sleep. " * 800], stdout=subprocess.PIPE, stderr=subprocess.PIPE) as run:
-        while run.poll() is None and len(os.listdir("note")) == 2:
+        while run.poll() is None and not any(Path("note").rglob(".*")):
             time.sleep(0.01)
         run.send_signal(signal.SIGSTOP)
         try:
-            os.rename("note", "kept")
-            replace_note()
-            replaced = files("note")
+            result = move()
         finally:
             run.send_signal(signal.SIGCONT)
         receipt, message = run.communicate()
 
     assert (run.returncode, receipt) == (1, b""), (run.returncode, receipt[-40:])
     assert message.startswith(b'confiscated-note: "note'), message
-    assert files("note") == replaced
-    assert files("kept") == old
+    return result
+
+
+def check_move(folder, replace):
+    """Renames `folder` during a long run, and then calls `replace`. Neither folder may change."""
+    play("old / tree")
+    old = files(folder)
+
+    def move():
+        os.rename(folder, "kept")
+        replace()
+        return files(folder)
+
+    replaced = check_run_fails_after(move)
+    assert files(folder) == replaced and files("kept") == old
     shutil.rmtree("kept")
 
 
-check_move(lambda: play("a / e"))
-check_move(lambda: os.mkdir("note"))
+check_move("note", lambda: play("a / e"))
+check_move("note", lambda: os.mkdir("note"))
+
+# The folder that a linked tune is in can be moved too, and then the packet has to stay as it was.
+os.mkdir("note/sounds")
+os.symlink("sounds/real", "note/tune.wav")
+check_move("note/sounds", lambda: os.mkdir("note/sounds"))
+assert "Contents: 2 bells" in Path("note/packet.svg").read_text()
 
 os.umask(0o022)
 play("a", "-o", "plain")
