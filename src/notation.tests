@@ -159,7 +159,7 @@ test "every letter sounds like its capital, and like its small letter" {
   for code in 0..0x2_0000 {
     letter = Char.of(u32(code)) else continue
     if not unicode.is_letter(letter) { continue }
-    if letter is 'ɪ' | 'Ɪ' | 'ʀ' | 'Ʀ' { continue }  // See the open question in NOTES.md.
+    if letter is 'ɪ' | 'Ɪ' | 'ʀ' | 'Ʀ' { continue }  // These two capitals have notes of their own.
     for other in [unicode.upper_char(letter), unicode.lower_char(letter)] {
       if other != letter {
         expect (letter, signs("{letter}")) == (letter, signs("{other}"))
