@@ -1,13 +1,18 @@
-// These tests run the real main on a simulated machine.
-import sim
-import tasks
-import unix { SignalKind }
-import server/scenarios {
-  CommandResult, check_concurrent, main_host, power_loss, read_file, read_file_bytes, run_command,
-  set_disk_fault, start_command, write_file,
+// The command line, and the texts that are refused. Other modules' tests share the helpers.
+import server/scenarios { CommandResult, main_host, read_file, read_file_bytes, run_command }
+
+// In `scene`, each command runs the real main on a simulated machine.
+pub fn with_tool(scene: fn()) { scenarios.run(main, autostart: false, scene) }
+
+// Which of these folders the tune in `out` is the same as, and then which its packet is.
+pub fn saved_from(folders: [Text], out: Str = "note") -> List<Text> {
+  ["tune.wav", "packet.svg"].map(name => {
+    saved = read_file_bytes("{out}/{name}") else return "missing"
+    folders.first_where(folder => read_file_bytes("{folder}/{name}") == saved) else "damaged"
+  })
 }
 
-fn with_tool(scene: fn()) { scenarios.run(main, autostart: false, scene) }
+pub fn file_names() -> List<Text> { main_host().edit_disk(disk => disk.files.keys().sorted()) }
 
 test "the receipt shows both rounds, and counts the bells" with scenarios {
   with_tool(() => {
@@ -257,14 +262,6 @@ test "the files are saved in the folder that's named, or in note" with scenarios
   })
 }
 
-test "a folder that can't be made is reported, with no receipt" with scenarios {
-  with_tool(() => {
-    write_file("taken", "a file")
-    result = run_command("a -o taken")
-    expect result.exit_code == 1 and result.stdout == "" and result.stderr.contains("taken")
-  })
-}
-
 test "a tune that no WAV can hold is refused" with scenarios {
   with_tool(() => {
     result = run_command("", input: ".".repeat(each(30_433, 100_000)))
@@ -284,161 +281,5 @@ test "the limit is for the whole poem" with scenarios {
     result = run_command("", input: "a\n\n".repeat(9740))
     expect result.exit_code == 2 and result.stdout == "" and result.stderr.contains("too long")
     expect read_file_bytes("note/tune.wav") is none
-  })
-}
-
-test "two runs at once leave a tune and a packet that belong together" with scenarios {
-  with_tool(() => check_concurrent("a", "/e"))
-}
-
-// Which of these folders the tune in `out` is the same as, and then which its packet is.
-fn saved_from(folders: [Text], out: Str = "note") -> List<Text> {
-  ["tune.wav", "packet.svg"].map(name => {
-    saved = read_file_bytes("{out}/{name}") else return "missing"
-    folders.first_where(folder => read_file_bytes("{folder}/{name}") == saved) else "damaged"
-  })
-}
-
-test "whatever fails, each file is whole, and the packet is never newer than the tune"
-    with scenarios {
-  set_time_limit(120s)
-  with_tool(() => {
-    for command in ["a -o old", "t -o new", "a"] { expect run_command(command).exit_code == 0 }
-    result = simulate(() => run_command("t"))
-    power_loss()
-
-    saved = saved_from(["old", "new"])
-    expect saved == ["old", "old"] or saved == ["new", "old"] or saved == ["new", "new"]
-    if result.exit_code == 0 { expect saved == ["new", "new"] }
-
-    expect run_command("t").exit_code == 0
-    expect saved_from(["old", "new"]) == ["new", "new"]
-  })
-}
-
-test "a full disk is reported, and leaves the old files" with scenarios {
-  with_tool(() => {
-    for command in ["a -o old", "a"] { expect run_command(command).exit_code == 0 }
-    set_disk_fault(:full)
-    result = run_command("/e")
-    expect result.exit_code == 1 and result.stdout == "" and result.stderr.contains("tune.wav")
-    expect saved_from(["old"]) == ["old", "old"]
-  })
-}
-
-fn file_names() -> List<Text> { main_host().edit_disk(disk => disk.files.keys().sorted()) }
-
-// Each run is sent `signals`, 0.3 s apart, one `step` of the disk later than the run before, until
-// one gets to its end.
-fn check_stopped_runs(step: Duration, signals: [SignalKind]) {
-  for command in ["a -o old", "t -o new", "a"] { expect run_command(command).exit_code == 0 }
-  names = file_names()
-
-  var delay = step / 2
-  loop {
-    set_disk_fault(:slow(step))
-    process = start_command("t")
-    _ = tasks.sleep(delay)
-    if process.exit_code() is not none { break }
-    for signal in signals {
-      process.signal(signal)
-      _ = tasks.sleep(300ms)
-    }
-
-    expect process.wait_for_exit(10s + step * 10) is some(code) and code != 0
-    set_disk_fault(:ok)
-
-    // A second Ctrl-C can leave hidden files for the next run to remove.
-    if signals.size == 1 { expect file_names() == names }
-    saved = saved_from(["old", "new"])
-    expect saved == ["old", "old"] or saved == ["new", "new"]
-    expect run_command("a").exit_code == 0
-    expect file_names() == names
-    delay += step
-  }
-
-  expect delay > step * 5 and saved_from(["old", "new"]) == ["new", "new"]
-}
-
-// A very slow disk stands in for a very long text.
-test "a run that's stopped at any point leaves a matching pair of files, and nothing else"
-    with scenarios {
-  set_time_limit(120s)
-  signal = each(SignalKind.int, SignalKind.term, SignalKind.hup)
-  step = each(10ms, 1m)
-  with_tool(() => check_stopped_runs(step, [signal]))
-}
-
-test "a second Ctrl-C at any point leaves a matching pair too" with scenarios {
-  set_time_limit(120s)
-  with_tool(() => check_stopped_runs(1s, [:int, :int]))
-}
-
-// What has the name note once the run's folder has been renamed to kept, and where that leads.
-table Successor      | folder: Str {
-  nothing            | "note"
-  empty_folder       | "note"
-  other_pair         | "note"
-  link_to_other_pair | "spare"
-  link_to_kept       | "kept"
-}
-
-fn move_note(successor: Successor) {
-  main_host().edit_disk(disk => {
-    with Fs, Disk, FileInfo, FileControl = edit disk {
-      here = io.Folder.open_to_edit(".").into_handle()
-      expect Fs.rename(:path("note"), :path("kept")) is :done
-      match successor {
-        :nothing => {}
-        :empty_folder => expect Fs.mkdir(:path("note"), :default) is :done
-        :other_pair => expect Fs.rename(:path("spare"), :path("note")) is :done
-        :link_to_other_pair => expect FileControl.symlink_in("spare", here, "note") is :done
-        :link_to_kept => expect FileControl.symlink_in("kept", here, "note") is :done
-      }
-    }
-  })
-}
-
-test "whenever its folder is moved, a run splits no pair, and any receipt is true" with scenarios {
-  set_time_limit(120s)
-  successor = each(Successor.all)
-  operation = each(1..=100)
-  with_tool(() => {
-    expect run_command("* -o new").exit_code == 0
-    for (folder, pair) in [
-      ("old", "old"),
-      ("note", "old"),
-      ("other", "other"),
-      ("spare", "other"),
-    ] {
-      for name in ["tune.wav", "packet.svg"] { write_file("{folder}/{name}", pair) }
-    }
-
-    (result, before_move) = sim.pause_at_file_operation(
-      operation,
-      1m,
-      () => run_command("*"),
-      _ => {
-        saved = saved_from(["new"])
-        move_note(successor)
-        saved
-      },
-    )
-
-    if operation == 100 { expect before_move is none }  // So no operation was left out.
-
-    for out in ["note", "kept", "spare"] {
-      saved = saved_from(["old", "other", "new"], out)
-      expect saved[0] == saved[1] and saved[0] != "damaged"
-    }
-
-    expect not file_names().any(name => name.contains("/."))
-    if result.exit_code == 0 {
-      // A folder that's moved once it has both files was still the one that got them.
-      named = if before_move is none { "note" } else { successor.folder }
-      expect saved_from(["new"], named) == ["new", "new"] or before_move == ["new", "new"]
-    } else {
-      expect result.exit_code == 1 and result.stdout == "" and successor is not :link_to_kept
-    }
   })
 }
