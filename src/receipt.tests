@@ -1,3 +1,70 @@
+// The receipt's wording and layout. Its list of the notes that rose is in questions.tests.
+import server/scenarios { CommandResult, run_command }
+import ./main { with_tool }
+
+test "the receipt shows both rounds, and counts the bells" with scenarios {
+  with_tool(() => {
+    expect run_command("we were here / we were free") == CommandResult {
+      stdout: """
+        First round:  we were here / w_ w_r_ fr__
+        Second round: we were here / w❀ w❀r❀ fr❀❀
+        Contents: 5 bells. Lifted at the border. They come up as bells the second time round.
+        Saved tune.wav and packet.svg in note
+
+        """,
+    }
+
+    expect run_command("/ me").stdout.contains("Contents: 1 bell. ")
+  })
+}
+
+test "the receipt says why nothing was taken" with scenarios {
+  with_tool(() => {
+    expect run_command("hello world").stdout.contains("0 bells. This sentence never left home.")
+    expect run_command("hello / world").stdout.contains("0 bells. Every E stayed at home")
+    expect not run_command("hello / world").stdout.contains("Stamp")
+    expect run_command("a / b").stdout.contains("wave it through.\nStamp: Nothing to declare\n")
+  })
+}
+
+test "a verse's later lines are indented, and its border holds over them" with scenarios {
+  with_tool(() => {
+    expect run_command("", input: "we were / here,\nwe were free\n") == CommandResult {
+      stdout: """
+        First round:  we were / h_r_,
+                      w_ w_r_ fr__
+        Second round: we were / h❀r❀,
+                      w❀ w❀r❀ fr❀❀
+        Contents: 7 bells. Lifted at the border. They come up as bells the second time round.
+        Saved tune.wav and packet.svg in note
+
+        """,
+    }
+  })
+}
+
+test "an argument can hold verses" with scenarios {
+  with_tool(() => {
+    expect run_command("-o song café / 'olé\n\nété' / à / Sète") == CommandResult {
+      stdout: """
+        Verse 1, at 0:00.0
+        First round:  café / ol_
+        Second round: café / ol❀
+        Contents: 1 bell. Lifted at the border. They come up as bells the second time round.
+
+        Verse 2, at 0:10.6
+        First round:  été / à / S_t_
+        Second round: été / à / S❀t❀
+        Contents: 2 bells. Lifted at the border. They come up as bells the second time round.
+
+        In all: 2 verses, 3 bells.
+        Saved tune.wav and packet.svg in song
+
+        """,
+    }
+  })
+}
+
 test "each verse has a heading, and a total follows" {
   written = "we were here / we were free\n\nthe bees sleep\nin / the reeds\n"
   expect text(Poem.read(written)) == """
@@ -14,27 +81,6 @@ test "each verse has a heading, and a total follows" {
     Contents: 3 bells. Lifted at the border. They come up as bells the second time round.
 
     In all: 2 verses, 8 bells.
-    """
-}
-
-test "line endings can be mixed, and a blank line can hold what can't be seen" {
-  written = "\r\n  \r\n  see / me \r\n\tgo\r\n \t\u{200b}\r\n\r\n\r\nhere\rwe / go\r\n\r\n"
-  expect text(Poem.read(written)) == """
-    Verse 1, at 0:00.0
-    First round:  see / m_
-                  go
-    Second round: see / m❀
-                  go
-    Contents: 1 bell. Lifted at the border. They come up as bells the second time round.
-
-    Verse 2, at 0:11.8
-    First round:  here
-                  we / go
-    Second round: here
-                  we / go
-    Contents: 0 bells. Every E stayed at home, so the guards had nothing to plant.
-
-    In all: 2 verses, 1 bell.
     """
 }
 
@@ -143,134 +189,4 @@ test "minutes go on past 59, and only counts have commas" {
   expect printed.contains("\nVerse 11, at 1:02.0\n")
   expect printed.contains("\nVerse 1000, at 103:13.8\n")
   expect printed.ends_with("\n\nIn all: 1,000 verses, 1,000 bells.")
-}
-
-test "a note that rose is listed just before the contents" {
-  written = "are you coming?"
-  expect text(Poem.read(written)) == """
-    First round:  are you coming?
-    Second round: are you coming?
-    Rising: g to C♯4
-    Contents: 0 bells. This sentence never left home. A slash would put up a border post.
-    """
-}
-
-test "a note rises past the border too" {
-  written = "who is there / at the door?"
-  expect text(Poem.read(written)) == """
-    First round:  who is there / at th_ door?
-    Second round: who is there / at th❀ door?
-    Rising: r to G♯4
-    Contents: 1 bell. Lifted at the border. They come up as bells the second time round.
-    """
-}
-
-test "the notes that rose are listed in order" {
-  written = "why? who? what? ok?\n"
-  expect text(Poem.read(written)) == """
-    First round:  why? who? what? ok?
-    Second round: why? who? what? ok?
-    Rising: y to C♯4, o to B4, t to C♯5, k to G♯5
-    Contents: 0 bells. Not one E. The guards wave it through.
-    Stamp: Nothing to declare
-    """
-}
-
-test "a verse in which nothing rose has no list" {
-  written = "is it me? / is it a quiz? and where?\n"
-  expect text(Poem.read(written)) == """
-    First round:  is it me? / is it a quiz? and wh_r_?
-    Second round: is it me? / is it a quiz? and wh❀r❀?
-    Contents: 2 bells. Lifted at the border. They come up as bells the second time round.
-    """
-}
-
-test "each note that rose is listed once, as it's written" {
-  written = "\"is it RAIN\" ?!?? ¿y tú? room 42？\n"
-  expect text(Poem.read(written)) == """
-    First round:  "is it RAIN" ?!?? ¿y tú? room 42？
-    Second round: "is it RAIN" ?!?? ¿y tú? room 42？
-    Rising: N to G♯4, ú to C♯4, 2 to G♯4
-    Contents: 0 bells. Not one E. The guards wave it through.
-    Stamp: Nothing to declare
-    """
-}
-
-test "a question mark with no letter before it raises nothing" {
-  written = "? the moon / ? the sun. the sky\n"
-  expect text(Poem.read(written)) == """
-    First round:  ? the moon / ? th_ sun. th_ sky
-    Second round: ? the moon / ? th❀ sun. th❀ sky
-    Rising: n to G♯4
-    Contents: 2 bells. Lifted at the border. They come up as bells the second time round.
-    """
-}
-
-test "each verse lists its own notes, and a question stays on its line" {
-  written = "who will go\n? and when? /\nwill we meet?\n\nnot i.\n\nwhy not?\n"
-  expect text(Poem.read(written)) == """
-    Verse 1, at 0:00.0
-    First round:  who will go
-                  ? and when? /
-                  will w_ m__t?
-    Second round: who will go
-                  ? and when? /
-                  will w❀ m❀❀t?
-    Rising: n to G♯4, t to C♯5
-    Contents: 3 bells. Lifted at the border. They come up as bells the second time round.
-
-    Verse 2, at 0:29.4
-    First round:  not i.
-    Second round: not i.
-    Contents: 0 bells. Not one E. The guards wave it through.
-    Stamp: Nothing to declare
-
-    Verse 3, at 0:38.0
-    First round:  why not?
-    Second round: why not?
-    Rising: t to C♯5
-    Contents: 0 bells. Not one E. The guards wave it through.
-    Stamp: Nothing to declare
-
-    In all: 3 verses, 3 bells.
-    """
-}
-
-test "a note that stepped over home is listed with the note that it plays" {
-  expect text(Poem.read("is it us? whO?")).contains("\nRising: s to F♯4, O to B4\n")
-}
-
-// Few pieces, so that letters, question marks and line breaks often meet. `rises_to` is empty for a
-// letter that stays.
-table Piece | text: Str | is_letter: Bool | rises_to: Str {
-  e         | "e"       | true            | ""
-  top       | "z"       | true            | ""
-  low       | "Y"       | true            | "C♯4"
-  near_home | "ś"       | true            | "F♯4"
-  digit     | "2"       | true            | "G♯4"
-  question  | "?"       | false           | ""
-  post      | "/"       | false           | ""
-  stop      | ". '"     | false           | ""
-  new_line  | "\n*"     | false           | ""
-}
-
-// A plain reader, which looks back from each question mark.
-fn plain_rises(pieces: [Piece]) -> List<Text> {
-  var asked = List<Int>()
-  for at, piece in pieces {
-    if piece is not :question { continue }
-    nearest = pieces[..at].find_last_where(other => other.is_letter or other is :new_line)
-    if nearest is some(found) and pieces[found].rises_to != "" { asked.push_unique(found) }
-  }
-
-  asked.map(at => "{pieces[at].text} to {pieces[at].rises_to}")
-}
-
-test "the receipt lists the notes that a plain reader raises" (pieces: List<Piece>) {
-  printed = text(Poem.read("*" + pieces.map(piece => piece.text).join("")))
-  rises = plain_rises(pieces)
-  expect printed.count("Rising") == min(rises.size, 1)
-  if not rises.is_empty() {
-    expect printed.contains("\nRising: {rises.join(", ")}\nContents: ")
-  }
 }
