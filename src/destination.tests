@@ -1,13 +1,14 @@
 // Folders that can't be saved in, or that are moved during a run. test/folders.py tries links.
 import sim
-import server/scenarios { main_host, run_command, write_file }
+import server/scenarios { main_host, read_file, run_command, write_file }
 import ./main { file_names, saved_from, with_tool }
 
 test "a folder that can't be made is reported, with no receipt" with scenarios {
   with_tool(() => {
-    write_file("taken", "a file")
-    result = run_command("a -o taken")
+    write_file("taken", "a file\n")
+    result = run_command(each("a -o taken", "-o taken 'a / e'"))
     expect result.exit_code == 1 and result.stdout == "" and result.stderr.contains("taken")
+    expect read_file("taken") == "a file\n"
   })
 }
 

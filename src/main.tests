@@ -37,6 +37,7 @@ test "a sentence that's blank or isn't text is refused" with scenarios {
     }
 
     expect run_command("", input: "\u{feff} \u{200b}\n") == run_command("' '")
+    expect run_command("", input: "\u{feff} \n\u{200b}\t\u{2029}\n") == run_command("' '")
     expect run_command("", input: [0xff])
       == CommandResult { exit_code: 2, stderr: "confiscated-note: the sentence isn't UTF-8\n" }
 

@@ -1,6 +1,8 @@
 // Saving both files, on a disk that fails and beside another run.
-import server/scenarios { check_concurrent, power_loss, run_command, set_disk_fault }
-import ./main { saved_from, with_tool }
+import server/scenarios {
+  check_concurrent, power_loss, read_file, run_command, set_disk_fault, write_file,
+}
+import ./main { file_names, saved_from, with_tool }
 
 test "two runs at once leave a tune and a packet that belong together" with scenarios {
   with_tool(() => check_concurrent("a", "/e"))
@@ -30,5 +32,16 @@ test "a full disk is reported, and leaves the old files" with scenarios {
     result = run_command("/e")
     expect result.exit_code == 1 and result.stdout == "" and result.stderr.contains("tune.wav")
     expect saved_from(["old"]) == ["old", "old"]
+  })
+}
+
+test "a packet that can't be saved is reported, and leaves the old tune" with scenarios {
+  with_tool(() => {
+    write_file("note/tune.wav", "old\n")
+    write_file("note/packet.svg/inside", "x\n")
+    names = file_names()
+    result = run_command("'a / e'")
+    expect result.exit_code == 1 and result.stdout == "" and result.stderr.contains("packet.svg")
+    expect read_file("note/tune.wav") == "old\n" and file_names() == names
   })
 }

@@ -169,3 +169,53 @@ test "a question rises on the letter before an apostrophe" with scenarios {
     }
   })
 }
+
+test "a line of stars stays in its verse, and a ligature is shown whole" with scenarios {
+  with_tool(() => {
+    expect run_command("", input: "one / two / three\n***\nﬁve…\n\nten\n") == CommandResult {
+      stdout: """
+        Verse 1, at 0:00.0
+        First round:  one / two / thr__
+                      ***
+                      ﬁv_…
+        Second round: one / two / thr❀❀
+                      ***
+                      ﬁv❀…
+        Contents: 3 bells. Lifted at the border. They come up as bells the second time round.
+
+        Verse 2, at 0:20.2
+        First round:  ten
+        Second round: ten
+        Contents: 0 bells. This sentence never left home. A slash would put up a border post.
+
+        In all: 2 verses, 3 bells.
+        Saved tune.wav and packet.svg in note
+
+        """,
+    }
+  })
+}
+
+test "there's no E in œ, and a Cyrillic one is no E either" with scenarios {
+  with_tool(() => {
+    expect run_command("", input: "/ cœur, th\u{435} b\u{435}\u{435}\n\n/ coeur\n")
+      == CommandResult {
+        stdout: """
+          Verse 1, at 0:00.0
+          First round:  / cœur, th\u{435} b\u{435}\u{435}
+          Second round: / cœur, th\u{435} b\u{435}\u{435}
+          Contents: 0 bells. Not one E. The guards wave it through.
+          Stamp: Nothing to declare
+
+          Verse 2, at 0:12.2
+          First round:  / co_ur
+          Second round: / co❀ur
+          Contents: 1 bell. Lifted at the border. They come up as bells the second time round.
+
+          In all: 2 verses, 1 bell.
+          Saved tune.wav and packet.svg in note
+
+          """,
+      }
+  })
+}

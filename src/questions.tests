@@ -1,4 +1,6 @@
 // Which notes a question raises, as the receipt lists them.
+import server/scenarios { CommandResult, run_command }
+import ./main { with_tool }
 import ./poem { Poem }
 import ./receipt
 
@@ -130,4 +132,52 @@ test "the receipt lists the notes that a plain reader raises" (pieces: List<Piec
   if not rises.is_empty() {
     expect printed.contains("\nRising: {rises.join(", ")}\nContents: ")
   }
+}
+
+test "only a sign that's read as ? asks a question" with scenarios {
+  with_tool(() => {
+    expect run_command("'is it us\u{61f} is it us‽ is it us⁉ is it on⁈ is it up⁇'")
+      == CommandResult {
+        stdout: """
+          First round:  is it us\u{61f} is it us‽ is it us⁉ is it on⁈ is it up⁇
+          Second round: is it us\u{61f} is it us‽ is it us⁉ is it on⁈ is it up⁇
+          Rising: n to G♯4, p to F♯4
+          Contents: 0 bells. Not one E. The guards wave it through.
+          Stamp: Nothing to declare
+          Saved tune.wav and packet.svg in note
+
+          """,
+      }
+  })
+}
+
+test "a stroked letter rises like a plain one, and ™ like its T" with scenarios {
+  with_tool(() => {
+    expect run_command("'Łódź? / sɇł? Acme™?'") == CommandResult {
+      stdout: """
+        First round:  Łódź? / s_ł? Acm_™?
+        Second round: Łódź? / s❀ł? Acm❀™?
+        Rising: ł to G♯4, ™ to C♯5
+        Contents: 2 bells. Lifted at the border. They come up as bells the second time round.
+        Saved tune.wav and packet.svg in note
+
+        """,
+    }
+  })
+}
+
+test "the capitals of two small capitals rise from notes of their own" with scenarios {
+  with_tool(() => {
+    expect run_command("'ɪ? Ɪ? ʀ? Ʀ?'") == CommandResult {
+      stdout: """
+        First round:  ɪ? Ɪ? ʀ? Ʀ?
+        Second round: ɪ? Ɪ? ʀ? Ʀ?
+        Rising: ɪ to B4, Ɪ to C♯4, ʀ to G♯4, Ʀ to C♯5
+        Contents: 0 bells. Not one E. The guards wave it through.
+        Stamp: Nothing to declare
+        Saved tune.wav and packet.svg in note
+
+        """,
+    }
+  })
 }
