@@ -176,8 +176,8 @@ test "digits and other alphabets play, but never at home" {
   for sign in signs("1984даεж日本æß") { expect sign is :note(pitch, 1) and pitch != :home }
 }
 
-test "any white space is a breath, except at the ends" {
-  expect read(" a\r\nb\tc\u{a0}d\n") == read("a b c d")
+test "white space inside a line is a breath, except at the ends" {
+  expect read(" a\u{c}b\tc\u{a0}d\t") == read("a b c d")
 }
 
 test "characters that can't be seen are left out" {
@@ -185,7 +185,7 @@ test "characters that can't be seen are left out" {
 }
 
 test "white space at the ends is left out, even behind something invisible" {
-  expect read("\u{feff} a b \u{200b}\n") == read("a b")
+  expect read("\u{feff} a b \u{200b}\t") == read("a b")
   expect read("\u{feff} \u{200b}").is_empty()
 }
 
@@ -200,7 +200,7 @@ test "no invisible character changes white space, wherever it's put" {
   for code in 0..=0x10_ffff {
     unseen = Char.of(u32(code)) else continue
     if not unicode.is_default_ignorable(unseen) { continue }
-    for space in [" ", "\n", "\u{a0}", "\u{3000}"] {
+    for space in [" ", "\t", "\u{a0}", "\u{3000}"] {
       gap = "{unseen}{space}{unseen}"
       expect (code, read(gap)) == (code, [])
 

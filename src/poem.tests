@@ -1,5 +1,5 @@
 // The lines of each verse, with a _ for each E that was taken.
-fn what_is_left(text: Str) -> List<List<Text>> {
+pub fn what_is_left(text: Str) -> List<List<Text>> {
   Poem.read(text).verses.map(verse => verse.score.lines().map(line => {
     line.map(place => if place.is_taken { "_" } else { place.glyph }).join("")
   }))
@@ -13,6 +13,22 @@ test "a line ends at LF, CR LF, CR, a vertical tab or one of Unicode's line brea
 test "only a CR and then an LF make one line ending" {
   expect what_is_left(each("a\n\rb", "a\r\r\nb", "a\r\n\nb", "a\r \nb")) == [["a"], ["b"]]
   expect what_is_left(each("a\r\u{85}b", "a\r\u{2028}b", "a\u{2028}\nb")) == [["a"], ["b"]]
+}
+
+test "no invisible character changes a line ending, wherever it's put" {
+  set_time_limit(120s)
+  for code in 0..=0x10_ffff {
+    unseen = Char.of(u32(code)) else continue
+    if not unicode.is_default_ignorable(unseen) { continue }
+    gap = "{unseen}\n{unseen}"
+    expect (code, what_is_left(gap)) == (code, [])
+
+    poem = Poem.read("{gap}a{gap}b{gap}")
+    expect (code, poem.verses.size) == (code, 1)
+    expect (code, tune.cues(poem.verses[0].score))
+      == (code, tune.cues(Poem.read("a\nb").verses[0].score))
+    expect (code, poem.lines().map(line => line.size)) == (code, [1, 1])
+  }
 }
 
 test "any other white space is a space" {

@@ -1,16 +1,19 @@
+import ./poem { what_is_left }
+
 fn score_of(sentence: Str) -> Score { Score.of(notation.read(sentence)) }
 
-fn what_is_left(sentence: Str) -> Text {
-  score_of(sentence).places.map(place => if place.is_taken { "_" } else { place.glyph }).join("")
+test "the guards take every E past the first slash, and nothing else" {
+  (sentence, left) = each(
+    ("we were here / we were free", "we were here / w_ w_r_ fr__"),
+    ("no border here", "no border here"),
+    ("/Été", "/_t_"),
+    ("me/me/me", "me/m_/m_"),
+    ("e/", "e/"),
+    ("/ cœur Æsop", "/ cœur Æsop"),
+    ("/ coeur Aesop", "/ co_ur A_sop"),
+  )
+  expect what_is_left(sentence) == [[left]]
 }
-
-expect what_is_left("we were here / we were free") == "we were here / w_ w_r_ fr__"
-expect what_is_left("no border here") == "no border here"
-expect what_is_left("/Été") == "/_t_"
-expect what_is_left("me/me/me") == "me/m_/m_"
-expect what_is_left("e/") == "e/"
-expect what_is_left("/ cœur Æsop") == "/ cœur Æsop"
-expect what_is_left("/ coeur Aesop") == "/ co_ur A_sop"
 
 test "a taken E keeps its time" {
   expect score_of("/bed").places.map(place => place.start) == [0, 3, 4, 6]
