@@ -1,23 +1,15 @@
 #!/usr/bin/env python3
 """Plays every accented or fancy Latin letter on the built program. Unicode's names say which they are."""
-import os
-import re
 import string
-import subprocess
-import sys
 import unicodedata
 from pathlib import Path
 
-names = {chr(code): name for code in range(sys.maxunicode + 1) if (name := unicodedata.name(chr(code), ""))}
-
-
-def named(pattern):
-    regex = re.compile(pattern)
-    return "".join(char for char, name in names.items() if regex.fullmatch(name))
+import program
+from unicode_names import NAMES, named
 
 
 def play(sentence):
-    subprocess.run([os.environ["PROGRAM"]], input=sentence.encode(), check=True, stdout=subprocess.DEVNULL)
+    program.run(text=sentence)
     return Path("note/tune.wav").read_bytes()
 
 
@@ -44,9 +36,9 @@ assert play(named("REGIONAL INDICATOR SYMBOL LETTER .")) == play("'")
 
 # An accent by itself is sown, but not played. Those that combine are part of the letter before them.
 accents = named(".*(ACCENT|MACRON|CARON|BREVE|DIAERESIS|TILDE|CEDILLA|OGONEK|YPOGEGRAMMENI)")
-lone = [char for char in accents if unicodedata.category(char) in ("Lm", "Sk") and " WITH " not in names[char]]
+lone = [char for char in accents if unicodedata.category(char) in ("Lm", "Sk") and " WITH " not in NAMES[char]]
 assert len(lone) > 20
 silence = play("'")
-wrong = [names[char] for char in lone if play(char) != silence]
+wrong = [NAMES[char] for char in lone if play(char) != silence]
 assert not wrong, wrong
 assert play("don\u02bct") == play("don't")

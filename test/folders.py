@@ -3,16 +3,12 @@
 import os
 import shutil
 import signal
-import subprocess
 import time
 from pathlib import Path
 
-PROGRAM = os.environ["PROGRAM"]
+import program
+
 NAMES = ["tune.wav", "packet.svg"]
-
-
-def play(*arguments):
-    subprocess.run([PROGRAM, *arguments], check=True, stdout=subprocess.DEVNULL)
 
 
 def files(folder):
@@ -28,7 +24,7 @@ def check_link(out, name, target, is_there):
     Path("bed/hop").symlink_to("sub/real")
     Path("bed", name).symlink_to(target)
 
-    play("a", "-o", out)
+    program.run("a", "-o", out)
     assert Path("bed", name).is_symlink() and files("bed/sub") == {"real": plain[name]}, (out, target)
     assert {saved: Path("bed", saved).read_bytes() for saved in NAMES} == plain, (out, target)
     assert real.stat().st_mode & 0o777 == (0o600 if is_there else 0o644), (out, target)
@@ -37,7 +33,7 @@ def check_link(out, name, target, is_there):
 
 def check_run_fails_after(move):
     """Calls `move` while a long tune is being written below note, and returns its result."""
-    with subprocess.Popen([PROGRAM, "the bees / sleep. " * 800], stdout=subprocess.PIPE, stderr=subprocess.PIPE) as run:
+    with program.start("the bees / sleep. " * 800, capture=True) as run:
         while run.poll() is None and not any(Path("note").rglob(".*")):
             time.sleep(0.01)
         run.send_signal(signal.SIGSTOP)
@@ -54,7 +50,7 @@ def check_run_fails_after(move):
 
 def check_move(folder, replace):
     """Renames `folder` during a long run, and then calls `replace`. Neither folder may change."""
-    play("old / tree")
+    program.run("old / tree")
     old = files(folder)
 
     def move():
@@ -67,7 +63,7 @@ def check_move(folder, replace):
     shutil.rmtree("kept")
 
 
-check_move("note", lambda: play("a / e"))
+check_move("note", lambda: program.run("a / e"))
 check_move("note", lambda: os.mkdir("note"))
 
 # The folder that a linked tune is in can be moved too, and then the packet has to stay as it was.
@@ -77,7 +73,7 @@ check_move("note/sounds", lambda: os.mkdir("note/sounds"))
 assert "Contents: 2 bells" in Path("note/packet.svg").read_text()
 
 os.umask(0o022)
-play("a", "-o", "plain")
+program.run("a", "-o", "plain")
 plain = files("plain")
 Path("linked").symlink_to("bed")
 for name in NAMES:
@@ -92,7 +88,7 @@ for links in [{"tune.wav": "packet.svg"}, {"packet.svg": "tune.wav"}, dict.fromk
     for name, target in links.items():
         Path("bed", target).write_text("old")
         Path("bed", name).symlink_to(target)
-    run = subprocess.run([PROGRAM, "a", "-o", "bed"], capture_output=True)
-    assert (run.returncode, run.stdout) == (1, b""), (links, run)
+    code, receipt, message = program.attempt("a", "-o", "bed")
+    assert (code, receipt) == (1, ""), (links, code, receipt, message)
     assert set(files("bed").values()) == {b"old"}
     shutil.rmtree("bed")

@@ -6,8 +6,9 @@ import math
 import os
 import re
 import string
-import subprocess
 import wave
+
+import program
 
 RATE = 44100
 BEAT = RATE // 5
@@ -23,12 +24,8 @@ HERTZ = {
 NOTES = dict(zip(["B3", "C♯4", "E4", "F♯4", "G♯4", "B4", "C♯5", "F♯5", "G♯5"], HERTZ.values(), strict=True))
 
 
-def run(text):
-    return subprocess.run([os.environ["PROGRAM"], text], check=True, capture_output=True).stdout.decode()
-
-
 def play(text):
-    run(text)
+    program.run(text)
     with wave.open("note/tune.wav") as file:
         assert (file.getnchannels(), file.getsampwidth(), file.getframerate()) == (1, 2, RATE)
         assert os.path.getsize("note/tune.wav") == 44 + 2 * file.getnframes()
@@ -77,7 +74,7 @@ def check_bells(sentence):
 def check_poem(verses):
     """Each verse's own sound begins at its printed time, and has as many bells as it's said to."""
     poem = "\n\n".join(verses)
-    receipt, whole = run(poem), play(poem)
+    receipt, whole = program.run(poem), play(poem)
     times = re.findall(r"^Verse \d+, at (\d+):([0-5]\d)\.(\d)$", receipt, re.MULTILINE)
     starts = [(600 * int(minutes) + 10 * int(seconds) + int(tenths)) * RATE // 10 for minutes, seconds, tenths in times]
     assert starts[0] == 0
@@ -110,7 +107,7 @@ for letters, above in zip(HERTZ, ["bdps", "lnr", "e", "hio", "cmtv", "afw", "kx"
 
 # The receipt gives the note that's heard.
 for letter in "gslotak0123459Жßñ":
-    (note,) = re.findall(f"^Rising: {letter} to (.*)$", run(letter + "?"), re.MULTILINE)
+    (note,) = re.findall(f"^Rising: {letter} to (.*)$", program.run(letter + "?"), re.MULTILINE)
     check_tuning(play(letter + "?"), 0, NOTES[note])
 
 # Nothing else changes, so a question is a statement with another letter in that place.

@@ -1,18 +1,17 @@
 #!/usr/bin/env python3
 """Reads the built program's packet as XML, and checks what's drawn on it, and where."""
-import os
 import re
-import subprocess
 import xml.etree.ElementTree as xml
 from itertools import combinations, pairwise
 
 import drawing
+import program
 
 SVG = "{http://www.w3.org/2000/svg}"
 
 
 def draw(text):
-    subprocess.run([os.environ["PROGRAM"]], input=text.encode(), check=True, stdout=subprocess.DEVNULL)
+    program.run(text=text)
     return xml.parse("note/packet.svg").getroot()
 
 

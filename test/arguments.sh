@@ -1,5 +1,5 @@
 #!/bin/sh
-# Tries the built program, $PROGRAM, in an empty folder.
+# Checks that --help works, and that an argument that isn't UTF-8 is refused.
 set -eu
 
 "$PROGRAM" --help | grep -q usage

@@ -1,5 +1,6 @@
 #!/bin/sh
-# A text of one line gives the receipt and the files that it did before there were poems.
+# Checks the receipt, the tune and the packet of three sentences and a poem, byte for byte. It fails
+# at any change to the wording, the sound or the picture. If you meant that, update its checksums.
 set -eu
 
 check() {
@@ -10,8 +11,6 @@ check() {
 check '3145658572 1757973' 'we were here / we were free'
 check '2324173289 1440360' 'a calm wind / drifts on'
 check '466344611 2254899' 'antidisestablishmentarianism, é & <more>'
-
-# A poem with no question mark gives those that it did before questions rose.
 check '967729358 3473209' '¿we were here! / we were free.
 
 not i, 42
