@@ -9,20 +9,19 @@ import ./tune
 // `start` is the beat of the whole sound at which the verse begins.
 pub data Verse { score: Score, start: Int }
 
+// A verse is two rounds, with six beats between them and 15 after.
+spec fn verse_beats(round_beats: Int) -> Int { 2 * round_beats + 6 + 15 }
+
 pub type Poem { pub readonly verses: List<Verse> = [], pub readonly beats: Int = 0 }
-  // Each verse begins when those before it have had two rounds, six beats between those and 15
-  // after them.
+  // Each verse begins when those before it have had their time.
   claim every at, verse in @verses {
-    verse.start == @verses[..at].sum(earlier => 2 * earlier.score.beats + 6 + 15)
+    verse.start == @verses[..at].sum(earlier => verse_beats(earlier.score.beats))
   }
-  claim @beats == @verses.sum(verse => 2 * verse.score.beats + 6 + 15)
+  claim @beats == @verses.sum(verse => verse_beats(verse.score.beats))
 
-// Does nothing if there are no marks, so that a run of blank lines ends just one verse.
 fn Poem.add_verse(edit self, marks: [Mark]) {
-  claim @beats
-    == old @beats + if marks.is_empty() { 0 } else { 2 * marks.sum(mark => mark.sign.beats()) + 21 }
+  claim @beats == old @beats + verse_beats(marks.sum(mark => mark.sign.beats()))
 
-  if marks.is_empty() { return }
   score = Score.of(marks)
   @verses.push(Verse { score, start: @beats })
   @beats += tune.total_beats(score)
@@ -32,7 +31,8 @@ fn ends_line(c: Char) -> Bool {
   c is '\n' | '\r' | '\u{b}' | '\u{85}' | '\u{2028}' | '\u{2029}'
 }
 
-// A text's lines, one at a time and without their endings. `rest` is none after the last.
+// A text's lines without their endings, one at a time, so that a huge text can be refused before
+// they've all been found. `rest` is none after the last.
 type Lines { rest: Str? }
 
 fn Lines.of(text: Str) -> Lines { Lines { rest: text } }
@@ -52,31 +52,43 @@ Lines is Iterator {
   }
 }
 
-// Fails at the first line that takes the whole sound past `max_beats`, so a huge text is cheap to
-// refuse. That's also why the lines aren't listed first.
+// The lines of a verse that have been read so far, and how long they take to play once.
+type Round { marks: List<Mark> = [], beats: Int = 0 }
+  claim @beats == @marks.sum(mark => mark.sign.beats())
+
+fn Round.add_line(edit self, take line: List<Mark>) {
+  added = if @marks.is_empty() { line } else { [notation.line_break] + line }
+  @beats += added.sum(mark => mark.sign.beats())
+  @marks.append(added)
+}
+
+// Reads up to the next blank line that follows a verse, and returns none if no verse is left. Fails
+// at the first line that takes the verse past `max_beats`, so a huge text is cheap to refuse.
+fn read_verse(edit lines: Lines, max_beats: Size) -> List<Mark>? {
+  claim if succeeds and result is some(marks) {
+    verse_beats(marks.sum(mark => mark.sign.beats())) <= max_beats
+  }
+
+  var round = Round {}
+  while lines.next() is some(line) {
+    marks = notation.read(line, max_beats)
+    if not marks.is_empty() {
+      round.add_line(marks)
+      if tune.beats_to_play(round.beats) > max_beats { fail TooLong {} }
+    } else if not round.marks.is_empty() {
+      break
+    }
+  }
+
+  if round.marks.is_empty() { none } else { round.marks }
+}
+
+// Fails if the whole sound would last more than `max_beats`.
 pub fn Poem.read(text: Str, max_beats: Size = system.no_limit) -> Poem {
   claim if succeeds { result.beats <= max_beats }
 
-  var poem = Poem {}, verse = List<Mark>(), verse_beats = 0
-  for line in Lines.of(text) {
-    invariant verse_beats == verse.sum(mark => mark.sign.beats())
-    invariant poem.beats + (if verse.is_empty() { 0 } else { 2 * verse_beats + 21 }) <= max_beats
-
-    marks = notation.read(line, max_beats)
-    if marks.is_empty() {
-      poem.add_verse(verse)
-      verse.clear()
-      verse_beats = 0
-      continue
-    }
-
-    added = if verse.is_empty() { marks } else { [notation.line_break] + marks }
-    verse_beats += added.sum(mark => mark.sign.beats())
-    if poem.beats + tune.beats_to_play(verse_beats) > max_beats { fail TooLong {} }
-    verse.append(added)
-  }
-
-  poem.add_verse(verse)
+  var poem = Poem {}, lines = Lines.of(text)
+  while read_verse(edit lines, max_beats - poem.beats) is some(marks) { poem.add_verse(marks) }
   poem
 }
 
