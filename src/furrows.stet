@@ -69,7 +69,7 @@ data Furrow { places: List<Place>, indent: Int }
 
 // Whether there are enough columns for these places.
 spec fn fits(places: [Place], columns: Int) -> Bool {
-  places.size <= columns or (places.size == columns + 1 and places.last()?.glyph == " ")
+  places.size <= columns or (places.size == columns + 1 and places.last()?.sign == :space)
 }
 
 // How many places go in the next furrow. It ends after a word if it can, and it prefers to end at
@@ -82,10 +82,11 @@ fn next_size(rest: [Place], columns: Size) -> Int {
 
   if rest.size <= columns { return rest.size }
   for at in reverse columns / 2..=columns {
-    if rest[at].glyph == " " and rest[at - 1].sign is :post { return at + 1 }
+    if rest[at].sign is :space and rest[at - 1].sign is :post { return at + 1 }
   }
 
-  last_space = rest[..columns + 1].find_last_where(place => place.glyph == " ") else return columns
+  last_space =
+    rest[..columns + 1].find_last_where(place => place.sign is :space) else return columns
   last_space + 1
 }
 
@@ -158,11 +159,8 @@ fn plant(place: Place, column: Int) -> Html {
     :e => "{sprout(:home, place.sign.beats())}<text class='seed home' y='31'>{place.glyph}</text>"
     :note(pitch, beats) => "{sprout(pitch, beats)}<text class='seed' y='31'>{place.glyph}</text>"
     :post => "<use href='#post'/>"
-    :question | :rest(_) => if place.glyph == " " {
-      ""
-    } else {
-      "<text class='seed' y='31'>{place.glyph}</text>"
-    }
+    :question | :rest(_) => "<text class='seed' y='31'>{place.glyph}</text>"
+    :space | :line_break => ""
   }
 }
 
@@ -206,7 +204,7 @@ fn Plot.positions(self, furrow: Furrow) -> List<Int> {
 
   // All but a space are on the soil.
   claim every at, place in furrow.places {
-    if place.glyph != " " { result[at].abs() + column_width / 2 <= @reach() }
+    if place.sign is not :space { result[at].abs() + column_width / 2 <= @reach() }
   }
 
   // A poem's furrows begin at one left edge, apart from their indents.
@@ -215,7 +213,7 @@ fn Plot.positions(self, furrow: Furrow) -> List<Int> {
   }
 
   size = furrow.places.size
-  filled = if furrow.places.last()?.glyph == " " { size - 1 } else { size }
+  filled = if furrow.places.last()?.sign == :space { size - 1 } else { size }
   span = if @is_centered { furrow.indent + filled } else { @columns }
   List.filled_by(size, at => (furrow.indent + at) * column_width - (span - 1) * column_width / 2)
 }

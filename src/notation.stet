@@ -36,15 +36,24 @@ pub type Beats = Int where 0 <= it <= 4
 // A note always takes time, so two never start together. The mixer has no headroom for that.
 pub type NoteBeats = Int where 1 <= it <= 2
 
-// What one character stands for. `e` is the letter E, and `note` is any other letter or a digit.
-pub type Sign = e | note(AwayPitch, NoteBeats) | post | question | rest(Beats)
+// What one character stands for. This alone decides how a mark is played and laid out.
+pub type Sign =
+  | e                           // the letter E
+  | note(AwayPitch, NoteBeats)  // any other letter, or a digit
+  | post                        // a slash
+  | question                    // a question mark
+  | space                       // white space inside a line
+  | line_break                  // what comes between two lines of a verse
+  | rest(Beats)                 // anything else, which is sown but makes no sound
 
-// One character as a reader sees it, and its meaning.
+// One character and its meaning. `glyph` is only for showing it as it was written.
 pub data Mark { glyph: Text, sign: Sign }
 
 const consonant_beats = 1
 const vowel_beats = 2
 const post_beats = 3
+const breath_beats = 1
+const pause_beats = 3
 const long_pause_beats = 4
 
 pub fn Sign.beats(self) -> Beats {
@@ -52,6 +61,8 @@ pub fn Sign.beats(self) -> Beats {
     :e => vowel_beats
     :post => post_beats
     :question => long_pause_beats
+    :space => breath_beats
+    :line_break => pause_beats
     :note(_, beats) => beats
     :rest(beats) => beats
   }
@@ -61,7 +72,7 @@ pub fn Sign.pitch(self) -> Pitch? {
   match self {
     :e => :home
     :note(pitch, _) => pitch
-    :post | :question | :rest(_) => none
+    :post | :question | :space | :line_break | :rest(_) => none
   }
 }
 
@@ -115,6 +126,9 @@ fn sign_of(plain: Char, kind: Kind) -> Sign {
   claim (result is :post) == (plain == '/')
   claim (result is :question) == (plain == '?')
 
+  // Nothing that can be seen is trimmed from a line, or ends one.
+  claim result is not :space | :line_break
+
   // E alone plays the home note, in any octave.
   claim (result.pitch() is some(pitch) and pitch.semitones_above_home % 12 == 0) == (plain == 'e')
 
@@ -123,12 +137,13 @@ fn sign_of(plain: Char, kind: Kind) -> Sign {
     '/' => :post
     '?' => :question
     'a' | 'i' | 'o' | 'u' => :note(pitch_of(plain), vowel_beats)
-    ' ' | '-' => :rest(1)
-    ',' | ';' | ':' | '‒' | '–' | '—' | '―' | '⸺' | '⸻' | '、' => :rest(3)
+    // A space only comes here if it's visible, as under an accent.
+    ' ' | '-' => :rest(breath_beats)
+    ',' | ';' | ':' | '‒' | '–' | '—' | '―' | '⸺' | '⸻' | '、' => :rest(pause_beats)
     '.' | '!' | '。' => :rest(long_pause_beats)
     else => match kind {
       :letter_or_digit => :note(pitch_of(plain), consonant_beats)
-      :dash => :rest(1)
+      :dash => :rest(breath_beats)
       :other => :rest(0)
     }
   }
@@ -201,11 +216,8 @@ fn kind_of(plain: Char) -> Kind {
   if unicode.category(plain) is :dash_punctuation { :dash } else { :other }
 }
 
-// What any white space is read as.
-const breath = Mark { glyph: " ", sign: sign_of(' ', :other) }
-
-// What comes between two lines of a verse.
-pub const line_break = Mark { glyph: "\n", sign: :rest(3) }
+const breath = Mark { glyph: " ", sign: :space }
+pub const line_break = Mark { glyph: "\n", sign: :line_break }
 
 // Returns none for a character that can't be seen, such as a byte-order mark or a control code.
 fn read_mark(glyph: Str) -> Mark? {
@@ -232,7 +244,7 @@ pub fn read(line: Str, max_beats: Size = system.no_limit) -> List<Mark> {
     mark = read_mark(glyph) else continue
 
     // White space is only kept once something follows it, which leaves it out at the ends.
-    if mark.glyph == " " {
+    if mark.sign is :space {
       if not marks.is_empty() { spaces += 1 }
       continue
     }

@@ -2,7 +2,7 @@ fn signs(sentence: Str) -> List<Sign> { read(sentence).map(mark => mark.sign) }
 
 test "letters are notes, spaces are breaths and a slash is a post" {
   expect signs("the / a")
-    == [:note(:b4, 1), :note(:g_sharp4, 1), :e, :rest(1), :post, :rest(1), :note(:c_sharp5, 2)]
+    == [:note(:b4, 1), :note(:g_sharp4, 1), :e, :space, :post, :space, :note(:c_sharp5, 2)]
 }
 
 // README.md's table of letters.
@@ -85,7 +85,11 @@ test "an opening question mark takes no time, and nor do others that aren't read
 
 test "an accent by itself takes no time, like the apostrophe that it's often typed for" {
   expect signs("it´s ¨¯˜") == signs("it's '''")
-  expect signs("a \u{301}b") == signs("a b")
+}
+
+test "a space with an accent on it lasts a breath, but is sown and kept like a hyphen" {
+  expect signs("a \u{301}b") == signs("a-b")
+  expect read(" \u{301}") == [Mark { glyph: " \u{301}", sign: :rest(1) }]
 }
 
 test "every apostrophe is sown and takes no time, whatever it follows" {
@@ -194,7 +198,6 @@ test "a space is still white space when an invisible character is joined to it" 
   expect read(" \u{200d}").is_empty()
 }
 
-// A breath has to be a plain space too, since furrows end at those.
 test "no invisible character changes white space, wherever it's put" {
   set_time_limit(120s)
   for code in 0..=0x10_ffff {

@@ -32,7 +32,7 @@ pub type Score { pub readonly places: List<Place>, pub readonly beats: Int }
 spec fn question_comes_next(marks: [Mark], from: Size) -> Bool {
   any question in from..marks.size {
     marks[question].sign is :question and every between in from..question {
-      marks[between].sign.pitch() is none and marks[between].glyph != "\n"
+      marks[between].sign.pitch() is none and marks[between].sign is not :line_break
     }
   }
 }
@@ -53,7 +53,7 @@ fn question_ends(marks: [Mark]) -> List<Bool> {
     } else if mark.sign is :e | :note(..) {
       ends[at] = is_asking
       is_asking = false
-    } else if mark.glyph == notation.line_break.glyph {
+    } else if mark.sign is :line_break {
       is_asking = false
     }
   }
@@ -125,10 +125,10 @@ pub fn Score.of(marks: [Mark]) -> Score {
 
 // The places of each line, without the breaks between them.
 pub fn Score.lines(self) -> List<[Place]> {
-  claim result.flat_map(line => line) == @places.filter(place => place.glyph != "\n")
-  claim result.size == @places.count(place => place.glyph == "\n") + 1
+  claim result.flat_map(line => line) == @places.filter(place => place.sign is not :line_break)
+  claim result.size == @places.count(place => place.sign is :line_break) + 1
 
-  @places.split_where(place => place.glyph == notation.line_break.glyph)
+  @places.split_where(place => place.sign is :line_break)
 }
 
 pub fn Score.taken_count(self) -> Int { @places.count(place => place.is_taken) }

@@ -23,13 +23,13 @@ pub fn total_beats(score: Score) -> Int { beats_to_play(score.beats) }
 fn voice_of(sign: Sign) -> Voice {
   claim every pitch: Pitch { (result == :pluck(pitch)) == (sign.pitch() == some(pitch)) }
   claim (result is :knock) == (sign is :post)
-  claim (result is :silence) == (sign is :question | :rest(..))
+  claim (result is :silence) == (sign is :question | :space | :line_break | :rest(..))
 
   match sign {
     :e => :pluck(:home)
     :note(pitch, _) => :pluck(pitch)
     :post => :knock
-    :question | :rest(_) => :silence
+    :question | :space | :line_break | :rest(_) => :silence
   }
 }
 
