@@ -157,7 +157,8 @@ fn plant(place: Place, column: Int) -> Html {
 
   match place.sign {
     :e => "{sprout(:home, place.sign.beats())}<text class='seed home' y='31'>{place.glyph}</text>"
-    :note(pitch, beats) => "{sprout(pitch, beats)}<text class='seed' y='31'>{place.glyph}</text>"
+    :note(pitch, beats) | :risen(pitch, beats) =>
+      "{sprout(pitch, beats)}<text class='seed' y='31'>{place.glyph}</text>"
     :post => "<use href='#post'/>"
     :question | :rest(_) => "<text class='seed' y='31'>{place.glyph}</text>"
     :space | :line_break => ""

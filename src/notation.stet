@@ -20,15 +20,12 @@ pub table Pitch | label: Str | semitones_above_home: Int {
 pub type AwayPitch = Pitch where it.semitones_above_home % 12 != 0
 
 // The next pitch up, or none from the top. It steps over the home note, which is E's alone.
-table step_up(pitch: Pitch) -> AwayPitch? {
-  :b3                => :c_sharp4
-  :c_sharp4 or :home => :f_sharp4
-  :f_sharp4          => :g_sharp4
-  :g_sharp4          => :b4
-  :b4                => :c_sharp5
-  :c_sharp5          => :f_sharp5
-  :f_sharp5          => :g_sharp5
-  :g_sharp5          => none
+fn step_up(pitch: AwayPitch) -> AwayPitch? {
+  for higher in Pitch.all[Int(pitch) + 1..] {
+    if higher is not :home { return higher }
+  }
+
+  none
 }
 
 pub type Beats = Int where 0 <= it <= 4
@@ -36,18 +33,22 @@ pub type Beats = Int where 0 <= it <= 4
 // A note always takes time, so two never start together. The mixer has no headroom for that.
 pub type NoteBeats = Int where 1 <= it <= 2
 
-// What one character stands for. This alone decides how a mark is played and laid out.
+// What one character stands for. This alone decides how it's played and laid out.
 pub type Sign =
-  | e                           // the letter E
-  | note(AwayPitch, NoteBeats)  // any other letter, or a digit
-  | post                        // a slash
-  | question                    // a question mark
-  | space                       // white space inside a line
-  | line_break                  // what comes between two lines of a verse
-  | rest(Beats)                 // anything else, which is sown but makes no sound
+  | e                            // the letter E
+  | note(AwayPitch, NoteBeats)   // any other letter, or a digit
+  | risen(AwayPitch, NoteBeats)  // a note that a question has raised, with its new pitch
+  | post                         // a slash
+  | question                     // a question mark
+  | space                        // white space inside a line
+  | line_break                   // what comes between two lines of a verse
+  | rest(Beats)                  // anything else, which is sown but makes no sound
+
+// Only a score raises a note.
+pub type WrittenSign = Sign where it is not :risen(..)
 
 // One character and its meaning. `glyph` is only for showing it as it was written.
-pub data Mark { glyph: Text, sign: Sign }
+pub data Mark { glyph: Text, sign: WrittenSign }
 
 const consonant_beats = 1
 const vowel_beats = 2
@@ -63,7 +64,7 @@ pub fn Sign.beats(self) -> Beats {
     :question => long_pause_beats
     :space => breath_beats
     :line_break => pause_beats
-    :note(_, beats) => beats
+    :note(_, beats) | :risen(_, beats) => beats
     :rest(beats) => beats
   }
 }
@@ -71,7 +72,7 @@ pub fn Sign.beats(self) -> Beats {
 pub fn Sign.pitch(self) -> Pitch? {
   match self {
     :e => :home
-    :note(pitch, _) => pitch
+    :note(pitch, _) | :risen(pitch, _) => pitch
     :post | :question | :space | :line_break | :rest(_) => none
   }
 }
@@ -86,17 +87,17 @@ pub spec fn is_one_step(low: Pitch, high: Pitch) -> Bool {
 }
 
 // What a sign becomes at the end of a question, or none if it stays as it is.
-pub fn Sign.risen(self) -> Sign? {
+pub fn Sign.raised(self) -> Sign? {
   claim (result is not none) == (self is :note(pitch, _) and pitch is not :g_sharp5)
-  claim if result is some(risen) {
+  claim if result is some(raised) {
     self is :note(low, beats)
-      and risen is :note(high, risen_beats)
+      and raised is :risen(high, risen_beats)
       and is_one_step(low, high)
       and risen_beats == beats
   }
 
   :note(pitch, beats) = self else return none
-  :note(try step_up(pitch), beats)
+  :risen(try step_up(pitch), beats)
 }
 
 // Letters that are often neighbors in English are near each other in pitch, so most tunes move by
@@ -120,7 +121,7 @@ fn pitch_of(letter: Char) -> AwayPitch {
 type Kind = letter_or_digit | dash | other
 
 // `plain` is a character in lower case, without its accents.
-fn sign_of(plain: Char, kind: Kind) -> Sign {
+fn sign_of(plain: Char, kind: Kind) -> WrittenSign {
   claim never panics
   claim (result is :e) == (plain == 'e')
   claim (result is :post) == (plain == '/')

@@ -58,15 +58,15 @@ fn round(title: Str, score: Score, in_its_place: Str) -> Text {
   title + score.lines().map(line => spelled(line, in_its_place)).join("\n" + " ".repeat(title.size))
 }
 
-// A risen letter as it's written, and the note that it now plays.
-fn rise(place: Place) -> Text {
-  pitch = place.sign.pitch() else panic("only a note rises")
+// A letter as it's written and the note that it now plays, or none if it hasn't risen.
+fn rise(place: Place) -> Text? {
+  :risen(pitch, _) = place.sign else return none
   "{place.glyph} to {pitch.label}"
 }
 
 fn verse_text(score: Score) -> Text {
   var lines: List<Text> = [round("First round:  ", score, "_"), round("Second round: ", score, "❀")]
-  rises = score.places.filter(place => place.has_risen).map(place => rise(place))
+  rises = score.places.filter_map(place => rise(place))
   if not rises.is_empty() { lines.push("Rising: {rises.join(", ")}") }
   lines.push("{contents(score.taken_count())}. {verse_remark(score)}")
   if score.earns_stamp() { lines.push("Stamp: {stamp}") }

@@ -2,9 +2,8 @@
 // picture are both made from it.
 import ./notation { Mark, Sign }
 
-// A mark's place in one round of the tune. `start` is in beats. `sign` is as it's played, so a note
-// that has risen holds its new pitch.
-pub data Place { glyph: Text, sign: Sign, start: Int, is_taken: Bool, has_risen: Bool }
+// A mark's place in one round of the tune. `start` is in beats, and `sign` is as it's played.
+pub data Place { glyph: Text, sign: Sign, start: Int, is_taken: Bool }
 
 pub type Score { pub readonly places: List<Place>, pub readonly beats: Int }
   // The guards take every E past the border, and nothing else.
@@ -66,12 +65,12 @@ pub fn Score.of(marks: [Mark]) -> Score {
   claim result.places.size == marks.size
   claim every at, mark in marks {
     result.places[at].glyph == mark.glyph
-      and (result.places[at].sign == mark.sign) == not result.places[at].has_risen
+      and (result.places[at].sign == mark.sign) == (result.places[at].sign is not :risen(..))
   }
 
   // The last letter or digit of a question rises, unless it's an E or at the top. No other does.
   claim every at, mark in marks {
-    result.places[at].has_risen
+    (result.places[at].sign is :risen(..))
       == (mark.sign is :note(pitch, _)
         and pitch is not :g_sharp5
         and question_comes_next(marks, at + 1))
@@ -79,10 +78,8 @@ pub fn Score.of(marks: [Mark]) -> Score {
 
   // It goes up one step, and keeps its length.
   claim every at, mark in marks {
-    if result.places[at].has_risen {
-      mark.sign is :note(low, _)
-        and result.places[at].sign is :note(high, _)
-        and notation.is_one_step(low, high)
+    if result.places[at].sign is :risen(high, _) {
+      mark.sign is :note(low, _) and notation.is_one_step(low, high)
     }
   }
 
@@ -105,17 +102,9 @@ pub fn Score.of(marks: [Mark]) -> Score {
     invariant is_past_border == places.any(place => place.sign is :post)
     invariant beats == places.sum(place => place.sign.beats())
 
-    risen = if ends_question[at] { mark.sign.risen() } else { none }
-    sign = risen else mark.sign
+    raised = if ends_question[at] { mark.sign.raised() } else { none }
     is_taken = is_past_border and mark.sign is :e
-    places.push(Place {
-      glyph: mark.glyph,
-      sign,
-      start: beats,
-      is_taken,
-      has_risen: risen is not none,
-    })
-
+    places.push(Place { glyph: mark.glyph, sign: raised else mark.sign, start: beats, is_taken })
     beats += mark.sign.beats()
     if mark.sign is :post { is_past_border = true }
   }

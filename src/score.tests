@@ -44,7 +44,7 @@ test "a question steps over the home note, which is E's alone" {
 test "an E or the top note stays, and nothing rises in its place" {
   words = each("me", "/ me", "café", "quiz", "iraq")
   expect pitches("{words}?") == pitches(words)
-  expect not score_of("{words}?").places.any(place => place.has_risen)
+  expect not score_of("{words}?").places.any(place => place.sign is :risen(..))
 }
 
 test "a note rises once, whatever lies between it and its question marks" {

@@ -27,7 +27,7 @@ fn voice_of(sign: Sign) -> Voice {
 
   match sign {
     :e => :pluck(:home)
-    :note(pitch, _) => :pluck(pitch)
+    :note(pitch, _) | :risen(pitch, _) => :pluck(pitch)
     :post => :knock
     :question | :space | :line_break | :rest(_) => :silence
   }
