@@ -1,6 +1,7 @@
 // The notation: what each character of a sentence means as music.
 import system
 import unicode
+import ./characters { Kind }
 
 // The E major pentatonic scale, which has no semitones to clash. The home note's octaves are left
 // out, so that a tune without its Es has nowhere to settle.
@@ -117,10 +118,8 @@ fn pitch_of(letter: Char) -> AwayPitch {
   }
 }
 
-// What decides the sign of a character that the notation doesn't list.
-type Kind = letter_or_digit | dash | other
-
-// `plain` is a character in lower case, without its accents.
+// `plain` is a character in lower case, without its accents. `kind` decides the sign of one that
+// the notation doesn't list.
 fn sign_of(plain: Char, kind: Kind) -> WrittenSign {
   claim never panics
   claim (result is :e) == (plain == 'e')
@@ -150,84 +149,15 @@ fn sign_of(plain: Char, kind: Kind) -> WrittenSign {
   }
 }
 
-// A few signs, such as the Arabic number sign, join the character after them in one glyph.
-fn is_prefix(c: Char) -> Bool { unicode.grapheme_count("{c}e") == 1 }
-
-// The alphabets whose letters don't decompose to plain ones, each from a to z. Unicode has no small
-// capital X.
-const fancy_alphabets: List<Text> = [
-  "🅐🅑🅒🅓🅔🅕🅖🅗🅘🅙🅚🅛🅜🅝🅞🅟🅠🅡🅢🅣🅤🅥🅦🅧🅨🅩", "🅰🅱🅲🅳🅴🅵🅶🅷🅸🅹🅺🅻🅼🅽🅾🅿🆀🆁🆂🆃🆄🆅🆆🆇🆈🆉", "⒜⒝⒞⒟⒠⒡⒢⒣⒤⒥⒦⒧⒨⒩⒪⒫⒬⒭⒮⒯⒰⒱⒲⒳⒴⒵",
-  "🄐🄑🄒🄓🄔🄕🄖🄗🄘🄙🄚🄛🄜🄝🄞🄟🄠🄡🄢🄣🄤🄥🄦🄧🄨🄩", "ᴀʙᴄᴅᴇꜰɢʜɪᴊᴋʟᴍɴᴏᴘꞯʀꜱᴛᴜᴠᴡxʏᴢ",
-]
-
-const fancy_letters: List<Char> = fancy_alphabets.join("").char_list()
-
-// Returns none unless `fancy` is in one of those alphabets.
-fn plain_letter_of(fancy: Char) -> Char? {
-  if fancy.utf8_size() == 1 { return none }  // This spares most text the search.
-  at = try fancy_letters.find(fancy)
-  Char(u8('a' + at % 26))
-}
-
-// The other Latin Es that don't decompose to a plain e, and then any accents.
-const unusual_es = "ɇᶒⱸꬲꬳꬴ"
-
-// Unicode doesn't decompose a letter with a stroke, a hook or a tail. Each word here is a plain
-// letter, and then its forms that have one.
-const stroked_letters = """
-  aᶏⱥ bƀƃɓᵬᶀꞗ cƈȼɕꞓꞔ𝼝 dđƌȡɖɗᵭᶁᶑꟈ fƒᵮᶂꞙ gǥɠᶃꞡ hħɦⱨꞕ iɨᶖ𝼚 jɉʝ kƙᶄⱪꝁꝃꝅꞣ lłƚȴɫɬɭᶅⱡꝉꞎꬷꬸꬹ𝼑𝼓
-  mɱᵯᶆꬺ nƞȵɲɳᵰᶇꞑꞥꬻ oøɵⱺꝋꝍ𝼛 pƥᵱᵽᶈꝑꝓꝕ qɋʠꝗꝙ rɍɼɽɾᵲᵳᶉꞧꭉ𝼖 sȿʂᵴᶊꞩꟊ𝼞 tŧƫƭȶʈᵵⱦ𝼉 uʉᶙꞹꭎꭒ
-  vʋᶌⱱⱴꝟ wⱳ xᶍꭖꭗꭘꭙ yƴɏỿꭚ zƶȥɀʐʑᵶᶎⱬ
-  """
-
-fn without_stroke(c: Char) -> Char {
-  forms = stroked_letters.words().first_where(word => word.chars.has(c)) else return c
-  Char(forms[0])
-}
-
-// Goes by way of the capital, since two small letters can share one, as σ and ς do.
-fn without_case(c: Char) -> Char {
-  if unicode.is_letter(c) { unicode.lower_char(unicode.upper_char(c)) } else { c }
-}
-
-// The character that a glyph is read as, in lower case and without its accents. `visible` is the
-// glyph less its invisible characters. Returns none if that leaves nothing.
-fn plain_char(visible: [Char]) -> Char? {
-  base = visible.first_where(c => not is_prefix(c)) else try visible.first()
-  if plain_letter_of(base) is some(letter) { return letter }
-  if unusual_es.chars.has(unicode.lower_char(base)) { return 'e' }
-
-  // Unicode calls this apostrophe a letter. It's looked for before decomposing, so that ŉ still
-  // plays.
-  if base == '\u{2bc}' { return '\'' }
-
-  // Decomposing puts the plain letter first, so É can't slip past the guards in its hat.
-  plain = try unicode.nfkd("{base}").chars.first()
-
-  // An accent by itself, such as ´, decomposes to one on a space, but it isn't a breath.
-  if plain == ' ' and not base.is_space() { base } else { without_stroke(without_case(plain)) }
-}
-
-// Accents by themselves, which Unicode counts as letters.
-const lone_accents = "ˆˇˉˊ\u{02cb}ˍˎˏͺⸯꞈ"
-
-fn kind_of(plain: Char) -> Kind {
-  if lone_accents.chars.has(plain) { return :other }
-  if unicode.is_letter(plain) or unicode.is_digit(plain) { return :letter_or_digit }
-  if unicode.category(plain) is :dash_punctuation { :dash } else { :other }
-}
-
 const breath = Mark { glyph: " ", sign: :space }
 pub const line_break = Mark { glyph: "\n", sign: :line_break }
 
-// Returns none for a character that can't be seen, such as a byte-order mark or a control code.
 fn read_mark(glyph: Str) -> Mark? {
-  visible = glyph.chars.filter(c => not unicode.is_default_ignorable(c))
-  plain = try plain_char(visible)
-  if visible.all(c => c.is_space()) { return breath }
-  if glyph.chars.any(c => c.is_unsafe_to_print()) { return none }
-
-  Mark { glyph, sign: sign_of(plain, kind_of(plain)) }
+  match characters.read(glyph) {
+    :unseen => none
+    :white_space => breath
+    :plain(plain) => Mark { glyph, sign: sign_of(plain, characters.kind_of(plain)) }
+  }
 }
 
 pub data TooLong {}
