@@ -90,6 +90,17 @@ test "every letter sounds like its capital, and like its small letter" {
   }
 }
 
+test "a raised or accented form of a letter sounds like it, unless that's a small capital" {
+  set_time_limit(120s)
+  for code in 0..0x2_0000 {
+    form = Char.of(u32(code)) else continue
+    letter = unicode.nfkd("{form}").chars.first() else continue
+    if letter == form or not unicode.is_letter(form) or not unicode.is_letter(letter) { continue }
+    if form == 'ŉ' or "ʙɢʜɪʟɴʀᴜʏ".chars.has(letter) { continue }
+    expect (form, signs("{form}")) == (form, signs("{letter}"))
+  }
+}
+
 test "a Cyrillic E is no E" {
   expect signs("\u{435}\u{415}").all(sign => sign is :note(..))
 }
