@@ -2,13 +2,13 @@
 import cli
 import file_changes { PendingFile }
 import io
-import sockets
 import system
 import unix { SignalKind }
 import ./packet
 import ./pair
 import ./poem { Poem }
 import ./receipt
+import ./signals
 import ./sound
 import ./wav
 
@@ -63,8 +63,10 @@ fn read_poem(words: [Text]) -> Poem {
 // Writing each beat by itself makes a long tune about a seventh slower.
 const batch_bytes = 256 * 1024
 
-fn write_tune(header: [u8], poem: Poem, add: fn([u8]) fails io.Error) {
-  var batch = copy header
+fn write_tune(poem: Poem, add: fn([u8]) fails io.Error) {
+  claim before wav.header(_, samples) { samples == poem.beats * sound.beat_samples }
+
+  var batch = wav.header(sound.sample_rate, poem.beats * sound.beat_samples)
   sound.play(poem, beat => {
     batch.append(wav.encode(beat))
     if batch.size >= batch_bytes {
@@ -76,20 +78,10 @@ fn write_tune(header: [u8], poem: Poem, add: fn([u8]) fails io.Error) {
   add(batch)
 }
 
-// Returns any signal that came too late to stop the save.
-fn save(folder: Path, poem: Poem, samples: wav.SampleCount) -> SignalKind? {
-  proved require samples == poem.beats * sound.beat_samples
-
-  // Until there's something on the disk to remove, a signal may end the program at once.
+// Returns any signal that came too late to stop it. signals.stet says what one does at each stage.
+fn save(folder: Path, poem: Poem) -> SignalKind? {
   picture = packet.draw(poem)
-  header = wav.header(sound.sample_rate, samples)
-
-  // From here it cancels the save. That has no deadline, since a large file is slow to sync.
-  (_, received) = sockets.until_signal([:int, :term, :hup], forever, () => {
-    pair.save(folder, picture, add => write_tune(header, poem, add))
-  })
-
-  received
+  signals.cancelable(() => pair.save(folder, picture, add => write_tune(poem, add)))
 }
 
 fn run(options: Options) {
@@ -102,10 +94,10 @@ fn run(options: Options) {
 
   poem = read_poem(options.words)
   folder: Path = if options.out is some(out) { out.path() } else { "note" }
-  late_signal = save(folder, poem, poem.beats * sound.beat_samples)
+  late_signal = save(folder, poem)
   Console.print(receipt.text(poem))
   Console.print("Saved tune.wav and packet.svg in {options.out?.text() else "note"}")
-  if late_signal is some(signal) { Signals.exit_with_signal(signal) }
+  if late_signal is some(signal) { signals.end_by(signal) }
 }
 
 fn main() -> u8 {
@@ -113,7 +105,7 @@ fn main() -> u8 {
   run(options) catch e {
     return match e {
       Refusal(refusal) => io.report(2, "confiscated-note: {refusal.message}")
-      io.Error { reason: :canceled, .. } => 1  // Only a signal cancels, and the program ends by it.
+      io.Error { reason: :canceled, .. } => 1  // See `signals.cancelable`.
       io.Error(error) => io.report(1, "confiscated-note: {error}")
     }
   }

@@ -2,10 +2,9 @@
 // either takes its place, so a run that stops or fails on the way leaves the old pair.
 import file_changes { PendingFile, SaveOptions }
 import io
-import sockets
 import system
-import tasks
 import ./destination { Destination, Slot }
+import ./signals
 
 // Writes and syncs a hidden file with the bytes that `fill` adds, and passes it to `finish`. It's
 // removed unless that commits it.
@@ -22,13 +21,13 @@ fn with_draft(
     draft => {
       var size = 0
       fill(bytes => {
-        if not tasks.yield_now() { fail out.folder.error(slot.below, :canceled) }
+        if signals.should_stop() { fail out.folder.error(slot.below, :canceled) }
         draft.file.write_at(size, bytes) catch reason { fail out.folder.error(slot.below, reason) }
         size += bytes.size
       })
 
       draft.file.sync() catch reason { fail out.folder.error(slot.below, reason) }
-      if not tasks.yield_now() { fail out.folder.error(slot.below, :canceled) }
+      if signals.should_stop() { fail out.folder.error(slot.below, :canceled) }
       finish(draft)
     },
   )
@@ -41,24 +40,6 @@ fn replace_both(tune: PendingFile, packet: PendingFile) {
 
   tune.commit()
   packet.commit()
-}
-
-// Whether the program was started with Ctrl-C ignored, as a script's background job is.
-fn ignores_ctrl_c() -> Bool {
-  :held(level, caught) = Signals.catch([:int], mutes: true, ms: 0) else return false
-  _ = Signals.release(level, failed: false)
-  caught.is_empty()
-}
-
-// Runs `work` to its end, however often Ctrl-C is pressed. A press still ends the program
-// afterward.
-fn uninterrupted(work: fn() fails io.Error) {
-  was_pressed = sockets.ignore_signals([:int], () => sockets.receive_signals([:int], presses => {
-    tasks.uncanceled(forever, work)
-    presses.next(wait: 0s) is not none
-  }))
-
-  if was_pressed and not ignores_ctrl_c() { Signals.exit_with_signal(:int) }
 }
 
 // `write_tune` passes on the tune a piece at a time. Fails if the folder is moved meanwhile.
@@ -77,7 +58,7 @@ pub fn save(folder: Path, packet: [u8], write_tune: fn(fn([u8]) fails io.Error) 
       new_packet => {
         // Whoever has moved the folder may have meant to keep the pair that's in it.
         out.check_unmoved(folder)
-        uninterrupted(() => replace_both(new_tune, new_packet))
+        signals.uninterrupted(() => replace_both(new_tune, new_packet))
       },
     )
   })

@@ -1,6 +1,4 @@
 // Stopping a run by a signal, at each step of its save.
-import tasks
-import unix { SignalKind }
 import server/scenarios { run_command, set_disk_fault, start_command }
 import ./main { file_names, saved_from, with_tool }
 
