@@ -3,17 +3,28 @@
 import file_details
 import io
 
+pub table File | file_name: Str {
+  tune         | "tune.wav"
+  packet       | "packet.svg"
+}
+
+// Each path is written out, since one that's filled in with a name can't be checked against the
+// limits in package.stet.
+fn File.path_in(self, folder: Path) -> Path {
+  match self {
+    :tune => "{folder}/tune.wav"
+    :packet => "{folder}/packet.svg"
+  }
+}
+
 // The place of one file, once any links have been followed: its path below the open folder, and
 // the device and inode of the folder that holds it.
 pub type Slot { pub readonly below: Text, parent: (Int, Int)? }
 
-// Other runs wait for their turn in the folder until this is dropped.
-pub type Destination {
-  pub readonly folder: io.Folder,
-  pub readonly tune: Slot,
-  pub readonly packet: Slot,
-  _lock: io.Lock,
-}
+// Other runs wait for their turn in the folder until this is dropped. It has a slot for each File.
+pub type Destination { pub readonly folder: io.Folder, slots: List<Slot>, _lock: io.Lock }
+
+pub fn Destination.slot(self, file: File) -> read Slot { @slots[Int(file)] }
 
 fn identity(stat: io.Stat?) -> (Int, Int)? { stat.map(found => (found.device, found.inode)) }
 
@@ -39,9 +50,15 @@ fn follow(link: Path, folder: Path) -> Text {
   }
 }
 
-// An open folder follows no links, so one at `name` is followed from the folder's `path`.
-fn Slot.find(folder: io.Folder, path: Path, name: Str, file: Path) -> Slot {
-  below: Text = if folder.stat(name)?.kind == :link { follow(file, path) } else { name }
+// An open folder follows no links, so a file that is one is followed from the folder's `path`.
+fn Slot.find(folder: io.Folder, path: Path, file: File) -> Slot {
+  name = file.file_name
+  below: Text = if folder.stat(name)?.kind == :link {
+    follow(file.path_in(path), path)
+  } else {
+    name
+  }
+
   Slot { below, parent: folder.with_parent(below, (parent, _) => identity(parent.stat())) }
 }
 
@@ -49,18 +66,17 @@ fn Slot.find(folder: io.Folder, path: Path, name: Str, file: Path) -> Slot {
 pub fn Destination.open(path: Path) -> Destination {
   folder = io.Folder.open_or_create(path)
   lock = folder.lock()
-  tune = Slot.find(folder, path, "tune.wav", "{path}/tune.wav")
-  packet = Slot.find(folder, path, "packet.svg", "{path}/packet.svg")
+  slots = File.all.map(file => Slot.find(folder, path, file))
+  out = Destination { folder, slots, _lock: lock }
 
   // If links lead both names to one file, the packet would overwrite the tune.
-  if packet == tune { fail folder.error("packet.svg", :invalid) }
-  Destination { folder, tune, packet, _lock: lock }
+  if out.slot(:tune) == out.slot(:packet) { fail out.folder.error(File.packet.file_name, :invalid) }
+  out
 }
 
 // Fails unless `path`, and the two names in it, still lead where they did when it was opened.
 pub fn Destination.check_unmoved(self, path: Path) {
-  is_unmoved = Slot.find(@folder, path, "tune.wav", "{path}/tune.wav") == @tune
-    and Slot.find(@folder, path, "packet.svg", "{path}/packet.svg") == @packet
+  is_unmoved = File.all.all(file => Slot.find(@folder, path, file) == @slot(file))
     and identity(io.stat(path)) == identity(@folder.stat())
   if not is_unmoved { fail io.error(path, :changed) }
 }

@@ -50,10 +50,10 @@ pub fn save(folder: Path, packet: [u8], write_tune: fn(fn([u8]) fails io.Error) 
   }
 
   out = Destination.open(folder)
-  with_draft(out, out.tune, write_tune, new_tune => {
+  with_draft(out, out.slot(:tune), write_tune, new_tune => {
     with_draft(
       out,
-      out.packet,
+      out.slot(:packet),
       add => add(packet),
       new_packet => {
         // Whoever has moved the folder may have meant to keep the pair that's in it.
