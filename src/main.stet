@@ -39,10 +39,15 @@ claim never uses files except [
   file_changes.with_uncommitted_file_in,
   system.OpenFile.write_at,
   system.OpenFile.sync,
-  pair.replace_both,
+  pair.Draft.commit,
 ]
 
 claim before file_changes.with_uncommitted_file_in { io.Folder.lock returned _ }
+
+// The tune is replaced before the packet, so the packet is never the newer of the two.
+claim before pair.Draft.commit(draft) {
+  draft.file is :tune or any pair.Draft.commit(earlier) returned _ { earlier.file is :tune }
+}
 
 // Once a file has been replaced, there's nothing left to draw or write, however long the text is.
 claim before packet.draw { PendingFile.commit never called }
