@@ -26,9 +26,9 @@
 These are the ones that neither SPEC.md nor README.md gives.
 
 ### Reading
-- A line ends at LF or CR too, in standard input or in an argument. CR LF is one ending, and any
-  other two are two. Other white space, such as a form feed, is a space. White space at a line's
-  ends and invisible characters are left out.
+- A line's ending counts in standard input or in an argument, and a lone CR is one too. CR LF is one
+  ending, and any other two are two. Other white space, such as a form feed, is a space. White space
+  at a line's ends and invisible characters are left out.
 - Several blank lines end just one verse, and those at the start or end are left out. A line of
   marks that take no time, such as `***`, isn't blank.
 - Any Latin E counts, even a full-width, a mathematical or a barred one. Æ, œ, ə, ɛ, ß and the
@@ -39,8 +39,8 @@ These are the ones that neither SPEC.md nor README.md gives.
 - 、 is a comma, and 。 is a full stop.
 
 ### The receipt
-- It gives each verse as it would be alone. Minutes go on past 59. Counts have commas, as in "1,000
-  verses", but a verse's number has none.
+- It gives each verse as it would be alone, with its later lines indented by 14 spaces. Minutes go
+  on past 59. Counts have commas, as in "1,000 verses", but a verse's number has none.
 - The notes that rose in a verse are listed in order and each as it's written, as in "Rising: y to
   C♯4, O to B4". The list is one line, however long.
 
